@@ -127,6 +127,27 @@ pub fn Floor.lift(edit self, spot: Spot) {
   _ = @tiles.swap_remove(spot)
 }
 
+// A copy in which only the tiles at `kept` are left.
+pub fn Floor.keeping(self, kept: [Spot]) -> Floor {
+  claim result.shape == @shape
+  claim every spot: Spot {
+    result.tiles.get(spot) == if kept.has(spot) { @tiles.get(spot) } else { none }
+  }
+
+  var remaining = self
+  for spot, _ in @tiles {
+    invariant remaining.shape == @shape
+    invariant every other: Spot {
+      remaining.tiles.get(other)
+        == if kept.has(other) or _rest.has(other) { @tiles.get(other) } else { none }
+    }
+
+    if not kept.has(spot) { remaining.lift(spot) }
+  }
+
+  remaining
+}
+
 fn Floor.fitting_words(self, spot: Spot) -> List<Text> {
   claim every word: Text { result.has(word) == (is_listed(word) and @fits(spot, word)) }
 

@@ -1,0 +1,101 @@
+// A puzzle is a floor that was cut from a completed arrangement, and is being filled again.
+import ./floor { Floor, Refusal, Shape, Spot }
+import ./words
+
+// The fish is in the bottom left corner, and the bird is in the top right.
+pub fn fish_spot(shape: Shape) -> Spot { Spot { row: shape.rows - 1, column: 0 } }
+pub fn bird_spot(shape: Shape) -> Spot { Spot { row: 0, column: shape.columns - 1 } }
+
+fn runs_from_fish_to_bird(arrangement: Floor) -> Bool {
+  fish = arrangement.tiles.get(fish_spot(arrangement.shape)) else return false
+  bird = arrangement.tiles.get(bird_spot(arrangement.shape)) else return false
+  words.fishes.has(fish) and words.birds.has(bird)
+}
+
+pub type Puzzle {
+  pub readonly answer: Floor,
+  pub readonly fixed: List<Spot>,
+  pub readonly floor: Floor,
+}
+  // Being a Floor, the arrangement keeps every rule, so the puzzle has at least that solution.
+  claim @answer.is_complete() and @floor.shape == @answer.shape
+  claim runs_from_fish_to_bird(@answer)
+  claim @fixed.has(fish_spot(@answer.shape)) and @fixed.has(bird_spot(@answer.shape))
+  // The fixed tiles always hold the arrangement's words.
+  claim every spot in @fixed { @floor.tiles.get(spot) == @answer.tiles.get(spot) }
+
+// Lifts every tile of an arrangement but the two ends and those in `kept`.
+pub fn Puzzle.cut(arrangement: Floor, kept: [Spot]) -> Puzzle? {
+  claim (result is not none) == (arrangement.is_complete() and runs_from_fish_to_bird(arrangement))
+  claim if result is some(puzzle) { identical(puzzle.answer, arrangement) and puzzle.is_fresh() }
+
+  if not arrangement.is_complete() or not runs_from_fish_to_bird(arrangement) { return none }
+  var fixed: List<Spot> = [fish_spot(arrangement.shape), bird_spot(arrangement.shape)]
+  fixed.extend(kept)
+  Puzzle { answer: arrangement, floor: arrangement.keeping(fixed), fixed }
+}
+
+pub spec fn Puzzle.is_fresh(self) -> Bool {
+  every spot, _ in @floor.tiles { @fixed.has(spot) }
+}
+
+pub fn Puzzle.fish(self) -> Text { @answer_at(fish_spot(@answer.shape)) }
+pub fn Puzzle.bird(self) -> Text { @answer_at(bird_spot(@answer.shape)) }
+
+fn Puzzle.answer_at(self, spot: Spot) -> Text {
+  @answer.tiles.get(spot) else panic("the arrangement is complete")
+}
+
+// The tiles that the player has filled, in reading order.
+pub fn Puzzle.laid_spots(self) -> List<Spot> {
+  @floor.shape.spots().filter(spot => @floor.tiles.has(spot) and not @fixed.has(spot))
+}
+
+pub fn Puzzle.lay(edit self, spot: Spot, word: Str) {
+  claim succeeds == (not @fixed.has(spot) and old @floor.allows(spot, word))
+  claim if fails { identical(self, old self) } else { @floor.tiles.get(spot) == word }
+  claim every other: Spot {
+    other == spot or @floor.tiles.get(other) == old @floor.tiles.get(other)
+  }
+
+  claim identical(self, Puzzle { ..old self, floor: @floor })
+
+  if @fixed.has(spot) { fail Refusal.fixed }
+  @floor.lay(spot, word)
+}
+
+pub fn Puzzle.lift(edit self, spot: Spot) {
+  claim @fixed.has(spot) or not @floor.tiles.has(spot)
+  claim every other: Spot {
+    other == spot or @floor.tiles.get(other) == old @floor.tiles.get(other)
+  }
+
+  claim identical(self, Puzzle { ..old self, floor: @floor })
+
+  if not @fixed.has(spot) { @floor.lift(spot) }
+}
+
+pub fn Puzzle.start_over(edit self) {
+  claim @is_fresh() and identical(self, Puzzle { ..old self, floor: @floor })
+
+  @floor = @answer.keeping(@fixed)
+}
+
+// Reads a plan, which is an arrangement with its fixed tiles in capitals, as in "BASS bask BUSK".
+pub fn Puzzle.read(plan: [Text]) -> Puzzle? {
+  arrangement = try Floor.read(plan.map(row => row.upper_ascii()))
+  kept = arrangement.shape.spots().filter(spot => {
+    word = plan[spot.row].words().list()[spot.column]
+    word == word.upper_ascii()
+  })
+
+  Puzzle.cut(arrangement, kept)
+}
+
+// Nobody is told to give up on a good position: as long as the tiles that are down are part of some
+// completed arrangement, no tile is marked impossible.
+pub proof fn no_false_alarm(position: Floor, finished: Floor, spot: Spot) {
+  require finished.is_complete() and finished.shape.has(spot)
+  require every other, word in position.tiles { finished.tiles.get(other) == word }
+  claim position.outlook(spot) is not :impossible
+}
