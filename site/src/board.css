@@ -1,0 +1,76 @@
+/* The floor is as large as fits beside the panel, without running off the bottom of the window. */
+.floor {
+  --grout: light-dark(#cdbd9c, #0b101c);
+  display: grid;
+  grid-template-columns: repeat(var(--columns), minmax(0, 1fr));
+  gap: 4px;
+  width: min(100%, max(24rem, (100dvh - 7.5rem) * var(--columns) / var(--rows)));
+  margin-inline: auto;
+  padding: 8px;
+  border-radius: 12px;
+  background: var(--grout);
+  box-shadow: 0 0 0 1px #0002, 0 14px 30px -14px #2a1c0090;
+}
+
+.tile {
+  container-type: inline-size;
+  position: relative;
+  display: block;
+  width: 100%;
+  aspect-ratio: 1;
+  min-height: 0;
+  padding: 0;
+  border-radius: 5px;
+  cursor: pointer;
+}
+
+.tile[aria-current="true"] { z-index: 1; outline: 4px solid var(--coral); outline-offset: 0 }
+.tile:focus-visible { box-shadow: 0 0 0 7px var(--plaster) }
+
+.face, .bed { position: absolute; inset: 0; border-radius: 5px; overflow: hidden }
+
+/* The glaze catches the light along its top edge. */
+.face::after {
+  content: "";
+  position: absolute;
+  inset: 0;
+  border-radius: inherit;
+  background: linear-gradient(150deg, #ffffff22, transparent 40%);
+  box-shadow: inset 0 1px 1px #fff7, inset 0 -2px 3px #0003;
+}
+
+.word {
+  position: absolute;
+  inset: auto auto 4cqi 50%;
+  translate: -50% 0;
+  padding: 0.2em 0.45em 0.16em 0.57em;
+  border-radius: 0.25em;
+  background: var(--cream);
+  color: var(--ink);
+  font: 700 max(0.66rem, 12.5cqi) / 1 var(--font-heading);
+  letter-spacing: 0.12em;
+}
+
+.fixed .word { background: var(--ink); color: var(--gold); box-shadow: 0 0 0 1px var(--gold) }
+
+/* An empty tile shows the combed mortar that it will be set in. */
+.bed {
+  --mortar: light-dark(#ebdfc5, #222c44);
+  --comb: light-dark(#e3d5b7, #1e273d);
+  display: flex;
+  flex-direction: column;
+  align-items: center;
+  justify-content: center;
+  background: repeating-radial-gradient(circle at 0 100%, var(--mortar) 0 6cqi, var(--comb) 6.5cqi 9cqi);
+  box-shadow: inset 0 2px 6px #0003;
+  color: light-dark(#6a5a3a, #a9b6d4);
+  font-size: max(0.6rem, 9cqi);
+  line-height: 1.1;
+}
+
+.bed b { font: 700 24cqi / 1 var(--font-heading) }
+.bed :global(svg) { width: 26cqi; height: 26cqi }
+.tile:hover .bed { filter: brightness(1.04) }
+
+.used-up { --mortar: light-dark(#f8dfa2, #4a3c1a); --comb: light-dark(#f2d48c, #423514); color: light-dark(#6e4a00, #ffd98a) }
+.impossible { --mortar: light-dark(#f6c9bd, #54262a); --comb: light-dark(#f0b9ab, #4a2024); color: light-dark(#8f2413, #ffb3a3) }

@@ -1,0 +1,16 @@
+import test_tabs { css, open_tab }
+import ./helpers { shown, tile }
+
+with test_tabs
+
+test "the first floor shows its fixed words, and how many words fit beside them" {
+  tab = open_tab("/")
+  expect shown(tab) == "empty | 13 fit | DUCK | 14 fit | empty | 2 fit | BASS | 1 fits | BUSK"
+  expect tab.texts(css(".tile.fixed .word")) == ["DUCK", "BASS", "BUSK"]
+}
+
+test "a click selects a tile" {
+  tab = open_tab("/")
+  tab.click(tile(0, 1))
+  expect tab.attribute(css(".tile[aria-current=true]"), "id") == "tile-0-1"
+}
