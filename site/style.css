@@ -13,7 +13,9 @@
   --coral: light-dark(#c2412d, #ff8f78);
 }
 
-body { background: var(--plaster) }
+html, body { background: var(--plaster) }
+
+h2, h3 { font-family: var(--font-heading) }
 
 .page { max-width: 76rem; margin-inline: auto; padding: 1rem 1.5rem 1.5rem }
 
@@ -29,3 +31,27 @@ body { background: var(--plaster) }
   border-radius: 5px;
   overflow: hidden;
 }
+
+.workshop {
+  display: grid;
+  grid-template-columns: minmax(0, 1fr) 24rem;
+  gap: 1.75rem;
+  align-items: start;
+}
+
+.panel {
+  display: grid;
+  grid-template-columns: minmax(0, 1fr);
+  gap: 1rem;
+  padding: 1.25rem;
+  border: 1px solid var(--rule);
+  border-radius: 12px;
+  background: var(--paper);
+}
+
+.progress { display: grid; gap: 0.3rem }
+.progress h2 { margin: 0; font-size: 1.5rem; font-weight: 700 }
+.progress p { display: flex; justify-content: space-between; margin: 0; color: var(--muted-foreground) }
+.progress progress { width: 100% }
+
+.tools { display: flex; gap: 0.25rem; margin-top: -0.25rem; padding-bottom: 0.75rem; border-bottom: 1px solid var(--rule) }

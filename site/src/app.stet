@@ -1,15 +1,50 @@
+import icons { Icon }
+import ./bench { Bench }
 import ./board { Board }
 import ./creature { Picture }
+import ./game
 
 view Page() {
   <div class="page">
     <header class="masthead"><h1>"From Fish " <em>"to"</em> " Fowl"</h1><Frieze/></header>
-    <main class="table"><Board/></main>
+    <main class="workshop">
+      <Board/>
+      <div class="panel">
+        <Progress/>
+        <Tools/>
+        <Bench/>
+      </div>
+    </main>
   </div>
 }
 
 view Frieze() {
   <div class="frieze">
     for percent in 0..=100 by 20 { <Picture percent_bird={percent}/> }
+  </div>
+}
+
+view Progress() {
+  live laid = game.current.laid_spots().size
+  live total = @laid + game.current.floor.empty_spots().size
+
+  <header class="progress">
+    <h2>{game.room.title}</h2>
+    <p><span>"{game.fish} to {game.bird}"</span> <span>"{@laid} of {@total} laid"</span></p>
+    <progress aria-label="Tiles laid" value={@laid} max={@total}></progress>
+  </header>
+}
+
+view Tools() {
+  <div class="tools">
+    <button
+      type="button"
+      class="ghost"
+      disabled={game.current.laid_spots().is_empty()}
+      on.click={game.start_over()}
+    >
+      <Icon name={icons.eraser}/>
+      "Start over"
+    </button>
   </div>
 }

@@ -5,7 +5,7 @@ import ./floor { Outlook, Spot }
 import ./game
 
 pub view Board() {
-  live shape = game.puzzle.floor.shape
+  live shape = game.current.floor.shape
 
   <div
     class="floor"
@@ -19,8 +19,8 @@ pub view Board() {
 }
 
 view Tile(spot: Spot) {
-  live word: Text? = game.puzzle.floor.tiles.get(spot)
-  live is_fixed = game.puzzle.fixed.has(spot)
+  live word: Text? = game.current.floor.tiles.get(spot)
+  live is_fixed = game.current.fixed.has(spot)
   live is_selected = game.selected == spot
 
   <button
@@ -47,17 +47,17 @@ view Face(word: Str) {
 
 // An empty tile says how many words it could take, once it has a neighbor to go by.
 view Bed(spot: Spot) {
-  live outlook: Outlook? = if game.puzzle.floor.neighbors(spot).is_empty() {
+  live outlook: Outlook? = if game.current.floor.neighbors(spot).is_empty() {
     none
   } else {
-    game.puzzle.floor.outlook(spot)
+    game.current.floor.outlook(spot)
   }
 
   match @outlook {
     none => <span class="bed far"><span class="sr-only">"empty"</span></span>
     some(:open(words)) => <span class="bed">
       <b>{words.size}</b>
-      if words.size == 1 { " fits" } else { " fit" }
+      if words.size == 1 { " word fits" } else { " words fit" }
     </span>
     some(:used_up(_)) => <span class="bed used-up"><Icon name={icons.layers_2}/>"used up"</span>
     some(:impossible) => <span class="bed impossible"><Icon name={icons.x}/>"impossible"</span>

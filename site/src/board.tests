@@ -5,7 +5,8 @@ with test_tabs
 
 test "the first floor shows its fixed words, and how many words fit beside them" {
   tab = open_tab("/")
-  expect shown(tab) == "empty | 13 fit | DUCK | 14 fit | empty | 2 fit | BASS | 1 fits | BUSK"
+  expect shown(tab)
+    == "empty | 13 words fit | DUCK | 14 words fit | empty | 2 words fit | BASS | 1 word fits | BUSK"
   expect tab.texts(css(".tile.fixed .word")) == ["DUCK", "BASS", "BUSK"]
 }
 

@@ -69,6 +69,7 @@ pub fn Floor.is_complete(self) -> Bool {
 
 pub fn Floor.empty_spots(self) -> List<Spot> { @shape.spots().filter(spot => not @tiles.has(spot)) }
 
+// The words on the tiles that border a spot, in reading order.
 pub fn Floor.neighbors(self, spot: Spot) -> List<Text> {
   claim every other, word in @tiles {
     if spot.touches(other) { result.has(word) }
@@ -79,8 +80,8 @@ pub fn Floor.neighbors(self, spot: Spot) -> List<Text> {
   }
 
   var found = List<Text>()
-  for other, word in @tiles {
-    if spot.touches(other) { found.push(word) }
+  for other in @shape.spots() {
+    if spot.touches(other) and @tiles.get(other) is some(word) { found.push(word) }
   }
 
   found

@@ -5,3 +5,13 @@ pub fn tile(row: Int, column: Int) -> Text { css("#tile-{row}-{column}") }
 
 // What each tile shows, in reading order.
 pub fn shown(tab: BrowserTab) -> Text { tab.texts(css(".tile .word, .tile .bed")).join(" | ") }
+
+pub fn selected(tab: BrowserTab) -> Text? { tab.attribute(css(".tile[aria-current=true]"), "id") }
+
+pub fn offered(tab: BrowserTab) -> List<Text> { tab.texts(css("[role=option]")) }
+
+pub fn lay(tab: BrowserTab, row: Int, column: Int, word: Str) {
+  tab.click(tile(row, column))
+  tab.type("Word", word)
+  tab.click("Lay")
+}

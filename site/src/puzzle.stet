@@ -51,6 +51,15 @@ pub fn Puzzle.laid_spots(self) -> List<Spot> {
   @floor.shape.spots().filter(spot => @floor.tiles.has(spot) and not @fixed.has(spot))
 }
 
+// The empty tile to work on after the one at `last`. A tile that can take no word comes first,
+// since it has to be mended. Otherwise it's the nearest, and then the one with the fewest words.
+pub fn Puzzle.next_spot(self, last: Spot) -> Spot? {
+  @floor.empty_spots().min_by(spot => match @floor.outlook(spot) {
+    :open(offered) => (1, spot.steps_to(last), offered.size)
+    else => (0, spot.steps_to(last), 0)
+  })
+}
+
 pub fn Puzzle.lay(edit self, spot: Spot, word: Str) {
   claim succeeds == (not @fixed.has(spot) and old @floor.allows(spot, word))
   claim if fails { identical(self, old self) } else { @floor.tiles.get(spot) == word }

@@ -33,3 +33,11 @@ test "only a completed arrangement from a fish to a bird can be cut" {
   expect Puzzle.read(["back buck LUCK", "bask busk buck", "BASS bask busk"]) is none
   expect Puzzle.read(["back buck DUCK", "bask busk dusk", "MASK bask busk"]) is none
 }
+
+test "the next tile is a stuck one, or else the nearest with the fewest words" {
+  var puzzle = doorstep()
+  expect puzzle.next_spot(at(2, 0)) == at(2, 1)
+  expect puzzle.next_spot(at(0, 2)) == at(1, 2)
+  puzzle.lay(at(0, 0), "WREN")
+  expect puzzle.next_spot(at(2, 2)) == at(0, 1)
+}

@@ -1,0 +1,112 @@
+// The workbench beside the floor, where a word is chosen for the selected tile.
+import widgets/combobox
+import ./creature { Picture }
+import ./game
+import ./phrases { in_prose }
+
+// A tile with no filled neighbor takes any word, and that's too many to draw.
+const max_shown = 48
+
+live tiles = game.current.floor.tiles
+live word: Text? = @tiles.get(game.selected)
+live neighbors = game.current.floor.neighbors(game.selected)
+live outlook = game.current.floor.outlook(game.selected)
+
+pub view Bench() {
+  live is_fixed = game.current.fixed.has(game.selected)
+
+  <section class="bench" aria-label="Selected tile">
+    if @word is some(word) { <Portrait word={word} is_fixed={@is_fixed}/> } else { <Clue/> }
+    if not @is_fixed { <WordField/> }
+  </section>
+}
+
+view Portrait(word: Str, is_fixed: Bool) {
+  live place = game.scale.place(word)
+
+  <div class="portrait">
+    <div class="thumbnail"><Picture percent_bird={@place?.percent_bird()}/></div>
+    <div>
+      <h3>
+        {word} if is_fixed { " " <span class="badge">"fixed"</span> }
+      </h3>
+      <p class="whereabouts">{phrases.whereabouts(@place, game.fish, game.bird)}</p>
+    </div>
+    if not is_fixed {
+      <button type="button" class="small" on.click={game.lift(game.selected)}>"Lift"</button>
+    }
+  </div>
+}
+
+view Clue() {
+  match @outlook {
+    :open(_) if @neighbors.is_empty() => <p class="clue">
+      "No neighbors yet, so any word will do."
+    </p>
+    :open(_) => <p class="clue">"Find a word one letter from " <b>{in_prose(@neighbors)}</b> "."</p>
+    :used_up(words) => {
+      <p class="clue stuck">
+        "Only " <b>{in_prose(words)}</b> " would fit, but no word may be laid a third time."
+      </p>
+      <Remedies/>
+    }
+    :impossible => {
+      <p class="clue stuck">
+        "No listed word is one letter from " <b>{in_prose(@neighbors)}</b> "."
+      </p>
+      <Remedies/>
+    }
+  }
+}
+
+// Offers to lift each of the player's tiles that a stuck tile borders.
+view Remedies() {
+  <div class="row">
+    for spot in game.current.laid_spots()
+        if spot.touches(game.selected)
+        key (spot.row, spot.column) {
+      neighbor = @tiles.get(spot) else continue
+      <button type="button" class="small" on.click={game.lift(spot)}>"Lift {neighbor}"</button>
+    }
+  </div>
+}
+
+view WordField() {
+  live matches = match @outlook {
+    :open(words) => words.filter(other => other.starts_with(game.draft) and other != @word)
+    else => List<Text>()
+  }
+
+  live offered = if @neighbors.is_empty() and game.draft.is_empty() {
+    List<Text>()
+  } else {
+    @matches
+  }
+
+  <form class="entry" on.submit={game.lay(game.draft)}>
+    <button class="primary" disabled={game.draft.is_empty()}>"Lay"</button>
+    <combobox.Combobox
+      id="word"
+      aria-label="Word"
+      placeholder={if @word is none { "Type a word" } else { "Type another" }}
+      autocapitalize="characters"
+      spellcheck="false"
+      mode={:always_open}
+      text={game.draft}
+      options={@offered[..min(@offered.size, max_shown)]}
+      no_options=""
+      popup_label="Words that fit"
+      on.input={game.set_draft(value)}
+      on.pick={game.lay(value)}
+    >
+      view row(option) {
+        <Picture percent_bird={game.scale.place(option)?.percent_bird()}/>
+        <span class="option-word">{option}</span>
+      }
+    </combobox.Combobox>
+    <p class="complaint" role="alert">{game.complaint}</p>
+    if @offered.size > max_shown {
+      <p class="more">"Keep typing to see the other {@offered.size - max_shown}."</p>
+    }
+  </form>
+}

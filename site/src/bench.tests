@@ -1,0 +1,94 @@
+import test_tabs { css, open_tab }
+import ./helpers { lay, offered, selected, shown, tile }
+
+with test_tabs
+
+test "the words that fit are offered, and a click lays one and moves on" {
+  tab = open_tab("/")
+  tab.click(tile(1, 2))
+  expect tab.texts(css(".clue")) == ["Find a word one letter from DUCK and BUSK."]
+  expect offered(tab) == ["BUCK", "DUSK"]
+  tab.click(css("[role=option]", text: "DUSK"))
+  expect tab.texts(css("#tile-1-2 .word")) == ["DUSK"]
+  expect tab.texts(css(".progress span")) == ["BASS to DUCK", "1 of 6 laid"]
+  expect selected(tab) == "tile-1-1"
+}
+
+test "typing narrows the offer, and Enter lays the first word of it" {
+  tab = open_tab("/")
+  tab.click(tile(0, 1))
+  tab.type("Word", "du")
+  expect offered(tab) == ["DUCT", "DUNK", "DUSK"]
+  tab.press("enter")
+  expect tab.texts(css("#tile-0-1 .word")) == ["DUCT"]
+  expect tab.value("Word") == "" and tab.is_focused("Word")
+}
+
+test "a word that's refused is explained, and nothing is laid" {
+  (typed, reason) = each(
+    ("bas", "Every word has four letters."),
+    ("basx", "BASX isn't in the word list."),
+    ("bass", "BASS is right next door. Change one letter of it."),
+    ("base", "BASE differs from BUSK in 2 places, not one."),
+  )
+
+  tab = open_tab("/")
+  before = shown(tab)
+  lay(tab, 2, 1, typed)
+  expect tab.texts(css(".complaint")) == [reason]
+  expect shown(tab) == before
+  tab.click(tile(0, 0))
+  expect not tab.is_visible(reason) and tab.value("Word") == ""
+}
+
+test "a third use is refused, and a tile that needs one is used up and not impossible" {
+  tab = open_tab("/")
+  lay(tab, 1, 0, "bask")
+  lay(tab, 0, 1, "dusk")
+  lay(tab, 1, 1, "busk")
+  expect tab.texts(css("#tile-0-0 .bed")) == ["used up"]
+  lay(tab, 0, 0, "busk")
+  expect tab.texts(css(".complaint")) == ["BUSK is already on the floor twice."]
+  expect tab.texts(css(".clue")) == ["Only BUSK would fit, but no word may be laid a third time."]
+}
+
+test "an impossible tile is selected, says why, and offers to lift its neighbor" {
+  tab = open_tab("/")
+  lay(tab, 0, 0, "pass")
+  expect tab.texts(css("#tile-0-1 .bed")) == ["impossible"]
+  expect selected(tab) == "tile-0-1"
+  expect tab.texts(css(".clue")) == ["No listed word is one letter from PASS and DUCK."]
+  tab.click("Lift PASS")
+  expect tab.texts(css("#tile-0-1 .bed")) == ["13 words fit"]
+}
+
+test "a laid word tells its distances, and can be replaced or lifted" {
+  tab = open_tab("/")
+  lay(tab, 0, 1, "luck")
+  tab.click(tile(0, 1))
+  expect tab.texts(css(".whereabouts")) == ["4 steps from BASS, and 1 from DUCK."]
+  expect not offered(tab).has("LUCK") and offered(tab).size == 12
+  lay(tab, 0, 1, "buck")
+  tab.click(tile(0, 1))
+  expect tab.texts(css(".whereabouts")) == ["3 steps from BASS, and 1 from DUCK."]
+  expect tab.is_visible("Lift")
+  tab.click("Lift")
+  expect tab.texts(css("#tile-0-1 .bed")) == ["13 words fit"]
+}
+
+test "a fixed tile can't be typed over or lifted" {
+  tab = open_tab("/")
+  tab.click(tile(2, 0))
+  expect tab.texts(css(".whereabouts")) == ["All fish, and 4 steps from DUCK."]
+  expect tab.count(css("#word")) == 0 and not tab.is_visible("Lift")
+}
+
+test "a tile with no neighbors takes any word, even one that stays an egg" {
+  tab = open_tab("/")
+  tab.click(tile(0, 0))
+  expect offered(tab).is_empty()
+  tab.type("Word", "g")
+  expect offered(tab).size == 48 and tab.is_visible("Keep typing to see the other 61.")
+  lay(tab, 0, 0, "echo")
+  expect tab.count(css("#tile-0-0 .egg")) == 1
+}

@@ -1,0 +1,40 @@
+// The sentences that the page puts together.
+import ./floor { Refusal }
+import ./ladder { Place }
+import ./words
+
+// Joins words as in "BASS, BACK and BUSK". One that's on two tiles is named once.
+pub fn in_prose(items: [Text]) -> Text {
+  var names = List<Text>()
+  for item in items {
+    if not names.has(item) { names.push(item) }
+  }
+
+  last = names.pop() else return ""
+  if names.is_empty() { last } else { "{names.join(", ")} and {last}" }
+}
+
+pub fn why_refused(refusal: Refusal, word: Str) -> Text {
+  match refusal {
+    :off_the_floor => "That tile isn't on this floor."
+    :fixed => "This tile is fixed."
+    :unlisted if word.size < words.word_length => "Every word has four letters."
+    :unlisted => "{word} isn't in the word list."
+    :clashes(neighbor) if neighbor == word => "{word} is right next door. Change one letter of it."
+    :clashes(neighbor) =>
+      "{word} differs from {neighbor} in {words.differences(word, neighbor)} places, not one."
+    :used_up => "{word} is already on the floor twice."
+  }
+}
+
+pub fn whereabouts(place: Place?, fish: Str, bird: Str) -> Text {
+  Place { from_fish, from_bird } = place else return "No ladder leads here, so it stays an egg."
+  if from_fish == 0 { return "All fish, and {steps(from_bird)} from {bird}." }
+  if from_bird == 0 { return "All bird, and {steps(from_fish)} from {fish}." }
+  "{steps(from_fish)} from {fish}, and {from_bird} from {bird}."
+}
+
+fn steps(count: Int) -> Text { count.with_noun("step", "steps") }
+
+expect in_prose(["BASS"]) == "BASS"
+expect in_prose(["BASS", "BACK", "BASS", "BUSK"]) == "BASS, BACK and BUSK"
