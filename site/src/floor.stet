@@ -79,12 +79,7 @@ pub fn Floor.neighbors(self, spot: Spot) -> List<Text> {
     any other, word in @tiles { spot.touches(other) and word == neighbor }
   }
 
-  var found = List<Text>()
-  for other in @shape.spots() {
-    if spot.touches(other) and @tiles.get(other) is some(word) { found.push(word) }
-  }
-
-  found
+  @shape.spots().filter(other => spot.touches(other)).filter_map(other => @tiles.get(other))
 }
 
 // Counts a word's tiles, apart from the one at `spot`, which is about to be replaced.
