@@ -3,9 +3,10 @@ import ./bench { Bench }
 import ./board { Board }
 import ./creature { Picture }
 import ./game
+import ./keys
 
 view Page() {
-  <div class="page">
+  <div class="page" on.keydown={keys.press_anywhere(event)}>
     <header class="masthead"><h1>"From Fish " <em>"to"</em> " Fowl"</h1><Frieze/></header>
     <main class="workshop">
       <Board/>
@@ -37,6 +38,19 @@ view Progress() {
 
 view Tools() {
   <div class="tools">
+    <button type="button" class="ghost" disabled={not game.can_undo} on.click={game.step_back()}>
+      <Icon name={icons.undo_2}/>
+      "Undo"
+    </button>
+    <button
+      type="button"
+      class="ghost icon"
+      aria-label="Redo"
+      disabled={not game.can_redo}
+      on.click={game.step_forward()}
+    >
+      <Icon name={icons.redo_2}/>
+    </button>
     <button
       type="button"
       class="ghost"

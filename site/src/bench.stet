@@ -2,6 +2,7 @@
 import widgets/combobox
 import ./creature { Picture }
 import ./game
+import ./keys
 import ./phrases { in_prose }
 
 // A tile with no filled neighbor takes any word, and that's too many to draw.
@@ -17,7 +18,7 @@ pub view Bench() {
 
   <section class="bench" aria-label="Selected tile">
     if @word is some(word) { <Portrait word={word} is_fixed={@is_fixed}/> } else { <Clue/> }
-    if not @is_fixed { <WordField/> }
+    if @is_fixed { <Complaint/> } else { <WordField/> }
   </section>
 }
 
@@ -83,7 +84,7 @@ view WordField() {
     @matches
   }
 
-  <form class="entry" on.submit={game.lay(game.draft)}>
+  <form class="entry" on.submit={game.lay(game.draft)} on.keydown.escape={keys.focus_floor()}>
     <button class="primary" disabled={game.draft.is_empty()}>"Lay"</button>
     <combobox.Combobox
       id="word"
@@ -104,9 +105,11 @@ view WordField() {
         <span class="option-word">{option}</span>
       }
     </combobox.Combobox>
-    <p class="complaint" role="alert">{game.complaint}</p>
+    <Complaint/>
     if @offered.size > max_shown {
       <p class="more">"Keep typing to see the other {@offered.size - max_shown}."</p>
     }
   </form>
 }
+
+view Complaint() { <p class="complaint" role="alert">{game.complaint}</p> }

@@ -74,3 +74,20 @@
 
 .used-up { --mortar: light-dark(#f8dfa2, #4a3c1a); --comb: light-dark(#f2d48c, #423514); color: light-dark(#6e4a00, #ffd98a) }
 .impossible { --mortar: light-dark(#f6c9bd, #54262a); --comb: light-dark(#f0b9ab, #4a2024); color: light-dark(#8f2413, #ffb3a3) }
+
+.draft {
+  position: absolute;
+  inset: 0;
+  display: grid;
+  grid-template-columns: repeat(4, 1fr);
+  gap: 3cqi;
+  align-items: center;
+  padding: 7cqi;
+  border-radius: 5px;
+  background: var(--cream);
+  color: var(--ink);
+  font: 700 21cqi / 1.2 var(--font-heading);
+  text-align: center;
+}
+
+.draft > span { height: 1.3em; border-bottom: 2px solid #b5a47e }

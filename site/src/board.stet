@@ -3,6 +3,8 @@ import icons { Icon }
 import ./creature { Picture }
 import ./floor { Outlook, Spot }
 import ./game
+import ./keys
+import ./words
 
 pub view Board() {
   live shape = game.current.floor.shape
@@ -13,6 +15,7 @@ pub view Board() {
     aria-label="Floor"
     style.--rows="{@shape.rows}"
     style.--columns="{@shape.columns}"
+    on.keydown={keys.press_on_floor(event)}
   >
     for spot in @shape.spots() key (spot.row, spot.column) { <Tile spot={spot}/> }
   </div>
@@ -26,16 +29,31 @@ view Tile(spot: Spot) {
   <button
     type="button"
     id="tile-{spot.row}-{spot.column}"
+    tabindex={if @is_selected { 0 } else { -1 }}
     class="plain tile"
     class.fixed={@is_fixed}
     aria-current={@is_selected}
-    on.click={game.select(spot)}
+    on.click={
+      game.select(spot)
+      keys.focus_floor()
+    }
   >
     <span class="sr-only">
       "Row {spot.row + 1}, column {spot.column + 1}{if @is_fixed { ", fixed" } else { "" }}: "
     </span>
     if @word is some(word) { <Face word={word} key={word}/> } else { <Bed spot={spot}/> }
+    if @is_selected and not game.draft.is_empty() { <Draft/> }
   </button>
+}
+
+view Draft() {
+  <span class="draft">
+    for at in 0..words.word_length {
+      <span>
+        if at < game.draft.size { {game.draft[at..at + 1]} }
+      </span>
+    }
+  </span>
 }
 
 view Face(word: Str) {
@@ -55,9 +73,9 @@ view Bed(spot: Spot) {
 
   match @outlook {
     none => <span class="bed far"><span class="sr-only">"empty"</span></span>
-    some(:open(words)) => <span class="bed">
-      <b>{words.size}</b>
-      if words.size == 1 { " word fits" } else { " words fit" }
+    some(:open(offered)) => <span class="bed">
+      <b>{offered.size}</b>
+      if offered.size == 1 { " word fits" } else { " words fit" }
     </span>
     some(:used_up(_)) => <span class="bed used-up"><Icon name={icons.layers_2}/>"used up"</span>
     some(:impossible) => <span class="bed impossible"><Icon name={icons.x}/>"impossible"</span>

@@ -28,6 +28,12 @@ pub fn Spot.touches(self, other: Spot) -> Bool {
 
 pub fn Shape.has(self, spot: Spot) -> Bool { spot.row < @rows and spot.column < @columns }
 
+// The spot that's so far down and across from another, or none if that's off the floor.
+pub fn Shape.step(self, from: Spot, down: Int, across: Int) -> Spot? {
+  spot = Spot { row: try Line.of(from.row + down), column: try Line.of(from.column + across) }
+  if @has(spot) { spot } else { none }
+}
+
 // Lists the spots in reading order.
 pub fn Shape.spots(self) -> List<Spot> {
   claim every spot: Spot { result.has(spot) == @has(spot) }

@@ -1,13 +1,19 @@
 // The puzzle that's being played, and the moves that change it.
-import ./floor { Spot }
+import extra/undo
+import ./floor { Floor, Spot }
 import ./ladder { Scale }
 import ./phrases
-import ./puzzle { fish_spot }
+import ./puzzle { Puzzle, fish_spot }
 import ./rooms { Room }
 import ./words
 
 pub var room = Room.doorstep
 pub var current = Room.doorstep.puzzle()
+
+var history = undo.History<Puzzle>.new()
+
+pub live can_undo = @history.can_undo()
+pub live can_redo = @history.can_redo()
 
 pub live fish = @current.fish()
 pub live bird = @current.bird()
@@ -28,25 +34,46 @@ pub fn select(spot: Spot) {
 }
 
 pub fn set_draft(typed: Str) {
-  @draft = words.tidy(typed)
-  @complaint = ""
+  letters = words.tidy(typed)
+  is_refused = @current.fixed.has(@selected) and not letters.is_empty()
+  @draft = if is_refused { "" } else { letters }
+  @complaint = if is_refused { phrases.why_refused(:fixed, letters) } else { "" }
 }
 
 pub fn lay(word: Str) {
-  @current.lay(@selected, word) catch refusal {
+  spot = copy @selected
+  @history.change(edit @current, it => it.lay(spot, word)) catch refusal {
     @complaint = phrases.why_refused(refusal, word)
     return
   }
 
-  select(@current.next_spot(@selected) else @selected)
+  select(@current.next_spot(spot) else spot)
 }
 
 pub fn lift(spot: Spot) {
-  @current.lift(spot)
+  @history.change(edit @current, it => it.lift(spot))
   select(spot)
 }
 
 pub fn start_over() {
-  @current.start_over()
+  @history.change(edit @current, it => it.start_over())
   select(@current.next_spot(fish_spot(@current.floor.shape)) else @selected)
+}
+
+pub fn step_back() {
+  before = copy @current.floor
+  @history.undo(edit @current)
+  select_change(before)
+}
+
+pub fn step_forward() {
+  before = copy @current.floor
+  @history.redo(edit @current)
+  select_change(before)
+}
+
+fn select_change(before: Floor) {
+  tiles = copy @current.floor.tiles
+  changed = before.shape.spots().first_where(spot => before.tiles.get(spot) != tiles.get(spot))
+  select(changed else @selected)
 }

@@ -1,0 +1,66 @@
+import test_tabs { BrowserTab, css, open_tab }
+import ./helpers { lay, selected, shown, tile }
+
+with test_tabs
+
+fn press_all(tab: BrowserTab, keys: Str) {
+  for key in keys.words() { tab.press(key) }
+}
+
+test "letters go onto the selected tile, and Enter lays them" {
+  tab = open_tab("/")
+  press_all(tab, "b a x 7 backspace s")
+  expect tab.texts(css("#tile-2-1 .draft span")) == ["B", "A", "S", ""]
+  expect tab.value("Word") == "BAS"
+  press_all(tab, "k y enter")
+  expect tab.texts(css("#tile-2-1 .word")) == ["BASK"]
+  expect selected(tab) == "tile-1-1" and tab.is_focused(tile(1, 1))
+}
+
+test "the arrows move the selection, stop at the edges and drop a half-typed word" {
+  tab = open_tab("/")
+  tab.click(tile(1, 1))
+  press_all(tab, "b a up up left left")
+  expect selected(tab) == "tile-0-0" and tab.is_focused(tile(0, 0))
+  expect tab.value("Word") == ""
+  press_all(tab, "right right right down down down")
+  expect selected(tab) == "tile-2-2"
+}
+
+test "Backspace lifts a word, unless it's being held to clear some letters" {
+  tab = open_tab("/")
+  lay(tab, 2, 1, "bask")
+  tab.click(tile(2, 1))
+  tab.press("b")
+  tab.key_down("backspace")
+  tab.key_repeat("backspace")
+  tab.key_up("backspace")
+  expect tab.texts(css("#tile-2-1 .word")) == ["BASK"]
+  tab.press("backspace")
+  expect tab.texts(css("#tile-2-1 .bed")) == ["1 word fits"]
+}
+
+test "a fixed tile takes no keys" {
+  tab = open_tab("/")
+  before = shown(tab)
+  tab.click(tile(2, 2))
+  press_all(tab, "backspace b u s y")
+  expect shown(tab) == before and tab.is_visible("This tile is fixed.")
+}
+
+test "each move can be undone and redone, even starting over" {
+  tab = open_tab("/")
+  fresh = shown(tab)
+  expect tab.is_disabled("Undo") and tab.is_disabled("Redo")
+  lay(tab, 1, 2, "dusk")
+  lay(tab, 0, 0, "zzzz")
+  laid = shown(tab)
+  tab.click("Start over")
+  expect shown(tab) == fresh
+  tab.click("Undo")
+  expect shown(tab) == laid and selected(tab) == "tile-1-2"
+  tab.press("control+z")
+  expect shown(tab) == fresh and tab.is_disabled("Undo")
+  tab.click("Redo")
+  expect shown(tab) == laid
+}
