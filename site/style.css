@@ -7,6 +7,8 @@
   --plaster: light-dark(#f7f0e1, #131a2a);
   --paper: light-dark(#fffbf1, #1c253a);
   --rule: light-dark(#e0d3b8, #323e5a);
+  --grout: light-dark(#cdbd9c, #0b101c);
+  --mortar: light-dark(#ebdfc5, #222c44);
   --ink: #1b1f3b;
   --cream: #fff8e6;
   --gold: #ffd27a;
@@ -22,6 +24,8 @@ h2, h3 { font-family: var(--font-heading) }
 .masthead { display: flex; align-items: center; gap: 0.5rem 1.25rem; margin-bottom: 1.25rem }
 .masthead h1 { margin: 0; font-size: 2rem; font-weight: 700; white-space: nowrap }
 .masthead h1 em { color: var(--coral); font-weight: 400 }
+
+.masthead nav { display: flex; gap: 0.5rem; margin-inline-start: auto }
 
 .frieze {
   display: grid;
@@ -55,3 +59,7 @@ h2, h3 { font-family: var(--font-heading) }
 .progress progress { width: 100% }
 
 .tools { display: flex; gap: 0.25rem; margin-top: -0.25rem; padding-bottom: 0.75rem; border-bottom: 1px solid var(--rule) }
+
+dialog { background: var(--paper) }
+.dialog-top { display: flex; align-items: center; justify-content: space-between; margin-bottom: 0.75rem }
+.dialog-top h2 { margin: 0; font-size: 1.5rem; font-weight: 700 }

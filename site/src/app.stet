@@ -3,11 +3,24 @@ import ./bench { Bench }
 import ./board { Board }
 import ./creature { Picture }
 import ./game
+import ./house { House }
 import ./keys
+import ./phrases
 
 view Page() {
+  var is_choosing = false
+
   <div class="page" on.keydown={keys.press_anywhere(event)}>
-    <header class="masthead"><h1>"From Fish " <em>"to"</em> " Fowl"</h1><Frieze/></header>
+    <header class="masthead">
+      <h1>"From Fish " <em>"to"</em> " Fowl"</h1>
+      <Frieze/>
+      <nav>
+        <button type="button" on.click={@is_choosing = true}>
+          <Icon name={icons.layout_grid}/>
+          "Floors"
+        </button>
+      </nav>
+    </header>
     <main class="workshop">
       <Board/>
       <div class="panel">
@@ -16,6 +29,7 @@ view Page() {
         <Bench/>
       </div>
     </main>
+    if @is_choosing { <House on.close={@is_choosing = false}/> }
   </div>
 }
 
@@ -31,7 +45,7 @@ view Progress() {
 
   <header class="progress">
     <h2>{game.room.title}</h2>
-    <p><span>"{game.fish} to {game.bird}"</span> <span>"{@laid} of {@total} laid"</span></p>
+    <p><span>"{game.fish} to {game.bird}"</span> <span>{phrases.progress(game.current)}</span></p>
     <progress aria-label="Tiles laid" value={@laid} max={@total}></progress>
   </header>
 }

@@ -1,6 +1,5 @@
 /* The floor is as large as fits beside the panel, without running off the bottom of the window. */
 .floor {
-  --grout: light-dark(#cdbd9c, #0b101c);
   display: grid;
   grid-template-columns: repeat(var(--columns), minmax(0, 1fr));
   gap: 4px;
@@ -55,7 +54,6 @@
 
 /* An empty tile shows the combed mortar that it will be set in. */
 .bed {
-  --mortar: light-dark(#ebdfc5, #222c44);
   --comb: light-dark(#e3d5b7, #1e273d);
   display: flex;
   flex-direction: column;

@@ -3,12 +3,13 @@ import extra/undo
 import ./floor { Floor, Spot }
 import ./ladder { Scale }
 import ./phrases
-import ./puzzle { Puzzle, fish_spot }
+import ./puzzle { Puzzle }
 import ./rooms { Room }
+import ./saves
 import ./words
 
-pub var room = Room.doorstep
-pub var current = Room.doorstep.puzzle()
+pub var room = saves.last_room
+pub var current = saves.puzzle_in(@room)
 
 var history = undo.History<Puzzle>.new()
 
@@ -20,7 +21,7 @@ pub live bird = @current.bird()
 pub live scale = Scale(@fish, @bird)
 pub live is_finished = @current.floor.is_complete()
 
-pub var selected = Spot { row: 2, column: 1 }
+pub var selected = @current.first_spot()
 
 // The letters that have been typed for the selected tile.
 pub var draft = ""
@@ -40,6 +41,29 @@ pub fn set_draft(typed: Str) {
   @complaint = if is_refused { phrases.why_refused(:fixed, letters) } else { "" }
 }
 
+// Every move ends here.
+fn settle(spot: Spot) {
+  select(spot)
+  saves.keep(@room, @current)
+}
+
+pub fn enter(next_room: Room) {
+  if next_room == @room { return }
+  @room = next_room
+  @current = saves.puzzle_in(next_room)
+  @history.clear()
+  settle(@current.first_spot())
+}
+
+// Another tab has saved. If it changed this floor, Undo would erase its work, so that's forgotten.
+pub fn catch_up() {
+  latest = saves.puzzle_in(@room)
+  if latest == @current { return }
+  @current = latest
+  @history.clear()
+  select(@current.first_spot())
+}
+
 pub fn lay(word: Str) {
   spot = copy @selected
   @history.change(edit @current, it => it.lay(spot, word)) catch refusal {
@@ -47,33 +71,33 @@ pub fn lay(word: Str) {
     return
   }
 
-  select(@current.next_spot(spot) else spot)
+  settle(@current.next_spot(spot) else spot)
 }
 
 pub fn lift(spot: Spot) {
   @history.change(edit @current, it => it.lift(spot))
-  select(spot)
+  settle(spot)
 }
 
 pub fn start_over() {
   @history.change(edit @current, it => it.start_over())
-  select(@current.next_spot(fish_spot(@current.floor.shape)) else @selected)
+  settle(@current.first_spot())
 }
 
 pub fn step_back() {
   before = copy @current.floor
   @history.undo(edit @current)
-  select_change(before)
+  settle_on_change(before)
 }
 
 pub fn step_forward() {
   before = copy @current.floor
   @history.redo(edit @current)
-  select_change(before)
+  settle_on_change(before)
 }
 
-fn select_change(before: Floor) {
+fn settle_on_change(before: Floor) {
   tiles = copy @current.floor.tiles
   changed = before.shape.spots().first_where(spot => before.tiles.get(spot) != tiles.get(spot))
-  select(changed else @selected)
+  settle(changed else @selected)
 }

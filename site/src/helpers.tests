@@ -15,3 +15,8 @@ pub fn lay(tab: BrowserTab, row: Int, column: Int, word: Str) {
   tab.type("Word", word)
   tab.click("Lay")
 }
+
+pub fn enter(tab: BrowserTab, room: Str) {
+  tab.click("Floors")
+  tab.click(css("#room-{room}"))
+}

@@ -1,6 +1,7 @@
 // The sentences that the page puts together.
 import ./floor { Refusal }
 import ./ladder { Place }
+import ./puzzle { Puzzle }
 import ./words
 
 // Joins words as in "BASS, BACK and BUSK". One that's on two tiles is named once.
@@ -32,6 +33,11 @@ pub fn whereabouts(place: Place?, fish: Str, bird: Str) -> Text {
   if from_fish == 0 { return "All fish, and {steps(from_bird)} from {bird}." }
   if from_bird == 0 { return "All bird, and {steps(from_fish)} from {fish}." }
   "{steps(from_fish)} from {fish}, and {from_bird} from {bird}."
+}
+
+pub fn progress(puzzle: Puzzle) -> Text {
+  (laid, left) = (puzzle.laid_spots().size, puzzle.floor.empty_spots().size)
+  if left == 0 { "Finished" } else { "{laid} of {laid + left} laid" }
 }
 
 fn steps(count: Int) -> Text { count.with_noun("step", "steps") }

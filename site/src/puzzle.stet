@@ -60,6 +60,11 @@ pub fn Puzzle.next_spot(self, last: Spot) -> Spot? {
   })
 }
 
+pub fn Puzzle.first_spot(self) -> Spot {
+  fish = fish_spot(@floor.shape)
+  @next_spot(fish) else fish
+}
+
 pub fn Puzzle.lay(edit self, spot: Spot, word: Str) {
   claim succeeds == (not @fixed.has(spot) and old @floor.allows(spot, word))
   claim if fails { identical(self, old self) } else { @floor.tiles.get(spot) == word }
@@ -88,6 +93,12 @@ pub fn Puzzle.start_over(edit self) {
   claim @is_fresh() and identical(self, Puzzle { ..old self, floor: @floor })
 
   @floor = @answer.keeping(@fixed)
+}
+
+// Lays the words of a position that was saved, unless it belongs to some other puzzle.
+pub fn Puzzle.resume(edit self, position: Floor) {
+  if position.shape != @answer.shape { return }
+  if @fixed.all(spot => position.tiles.get(spot) == @answer.tiles.get(spot)) { @floor = position }
 }
 
 // Reads a plan, which is an arrangement with its fixed tiles in capitals, as in "BASS bask BUSK".

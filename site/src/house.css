@@ -1,0 +1,33 @@
+.house { width: min(62rem, 100vw - 1.5rem); max-width: none }
+
+.rooms { display: grid; grid-template-columns: repeat(auto-fill, minmax(9.5rem, 1fr)); gap: 0.75rem }
+
+.room {
+  display: grid;
+  gap: 0.1rem;
+  justify-items: center;
+  height: auto;
+  padding: 0.6rem 0.25rem 0.75rem;
+  border: 1px solid var(--rule);
+  border-radius: 10px;
+  cursor: pointer;
+}
+
+.room:hover { background: var(--plaster) }
+.room[aria-current="true"] { border-color: var(--coral); box-shadow: 0 0 0 1px var(--coral) }
+.room b { font: 700 1.1rem var(--font-heading) }
+.room small { color: var(--muted-foreground) }
+.room .done { color: light-dark(#1c7046, #7fdcae); font-weight: 700 }
+
+.plinth { display: grid; place-items: center; height: 9rem; margin-bottom: 0.3rem }
+
+.miniature {
+  display: grid;
+  grid-template-columns: repeat(var(--columns), min(2.1rem, 8.1rem / var(--columns)));
+  gap: 1px;
+  padding: 3px;
+  border-radius: 4px;
+  background: var(--grout);
+}
+
+.miniature > span { aspect-ratio: 1; background: var(--mortar) }
