@@ -73,6 +73,11 @@ pub fn Floor.is_complete(self) -> Bool {
   @shape.spots().all(spot => @tiles.has(spot))
 }
 
+// Whether another floor of the same shape has all of this one's words in the same places.
+pub fn Floor.is_part_of(self, other: Floor) -> Bool {
+  @shape == other.shape and @tiles.all((spot, word) => other.tiles.get(spot) == word)
+}
+
 pub fn Floor.empty_spots(self) -> List<Spot> { @shape.spots().filter(spot => not @tiles.has(spot)) }
 
 // The words on the tiles that border a spot, in reading order.

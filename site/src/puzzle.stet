@@ -116,6 +116,6 @@ pub fn Puzzle.read(plan: [Text]) -> Puzzle? {
 // completed arrangement, no tile is marked impossible.
 pub proof fn no_false_alarm(position: Floor, finished: Floor, spot: Spot) {
   require finished.is_complete() and finished.shape.has(spot)
-  require every other, word in position.tiles { finished.tiles.get(other) == word }
+  require position.is_part_of(finished)
   claim position.outlook(spot) is not :impossible
 }

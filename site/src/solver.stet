@@ -1,0 +1,147 @@
+// A search for a way to fill the rest of a floor. It works on positions in the word list, and only
+// proposes words. They're then laid by the floor's own rules, so a slip here can't break those.
+import random { Rng }
+import ./floor { Floor, Shape, Spot, max_uses }
+import ./ladder { Scale, index_of, links }
+import ./puzzle { fish_spot }
+import ./words
+
+// A search stops at a `dead_end` once it has ruled out every way, or gives up when it has made as
+// many guesses as it's allowed.
+pub type Outcome = found(Floor) | dead_end | gave_up
+
+pub fn solve(position: Floor, scale: Scale, seed: Int, max_guesses: Int) -> Outcome {
+  claim if result is :found(finished) { finished.is_complete() and position.is_part_of(finished) }
+
+  spots = position.shape.spots()
+  var search = Search(position.shape, scale, seed, max_guesses)
+  anything = List.filled_by(words.listed.size, index => index)
+  var options: Options = spots.map(spot => match position.tiles.get(spot) {
+    some(word) => [index_of(word)]
+    none => anything
+  })
+
+  filled = List.filled_by(spots.size, tile => tile).filter(tile => options[tile].size == 1)
+  if not search.narrow(edit options, filled) { return :dead_end }
+  chosen = search.fill(options)
+    else return if search.guesses_left < 0 { :gave_up } else { :dead_end }
+
+  var finished = Floor(position.shape)
+  for tile, spot in spots {
+    finished.lay(spot, words.listed[chosen[tile][0]]) catch _ { panic("the search broke a rule") }
+  }
+
+  if not finished.is_complete() or not position.is_part_of(finished) { panic("the search strayed") }
+  :found(finished)
+}
+
+// For each tile in reading order, the words that it might still take.
+type Options = List<List<Int>>
+
+type Search {
+  neighbors: List<List<Int>>,  // For each tile, the tiles that it borders.
+  ideals: List<Int>,           // For each tile, how much of a bird would look best there.
+  percents: List<Int>,         // For each word, how much of a bird it is.
+  rng: Rng,
+  guesses_left: Int,
+}
+
+fn Search.new(shape: Shape, scale: Scale, seed: Int, max_guesses: Int) -> Search {
+  spots = shape.spots()
+  tiles = List.filled_by(spots.size, tile => tile)
+  diagonal = shape.rows + shape.columns - 2
+  Search {
+    neighbors: spots.map(spot => tiles.filter(other => spot.touches(spots[other]))),
+    ideals: spots.map(spot => spot.steps_to(fish_spot(shape)) * 100 / diagonal),
+    percents: List.filled_by(
+      words.listed.size,
+      word => scale.place_at(word)?.percent_bird() else 50,
+    ),
+    rng: random.new(seed),
+    guesses_left: max_guesses,
+  }
+}
+
+// Guesses at the open tile that has the fewest words, and goes on from each guess in turn.
+fn Search.fill(edit self, options: Options) -> Options? {
+  open = List.filled_by(options.size, tile => tile).filter(tile => options[tile].size > 1)
+  tile = open.min_by(tile => options[tile].size) else return options
+  for word in @best_first(options, tile) {
+    @guesses_left -= 1
+    if @guesses_left < 0 { return none }
+
+    var guessed = options
+    guessed[tile] = [word]
+    if @narrow(edit guessed, [tile]) and @fill(guessed) is some(done) { return done }
+  }
+
+  none
+}
+
+// A floor looks best when its creatures change evenly and its words don't repeat.
+fn Search.best_first(edit self, options: Options, tile: Int) -> List<Int> {
+  var ranked = List<(Int, Int)>()
+  for word in options[tile] {
+    misfit = (@percents[word] - @ideals[tile]).abs()
+    ranked.push((misfit + 15 * times_settled(options, word) + @rng.below(20), word))
+  }
+
+  ranked.sorted().map(entry => entry.1)
+}
+
+// Strikes out the words that the tiles in `changed` now rule out, and whatever follows from that.
+// Returns false if a tile is left with none.
+fn Search.narrow(self, edit options: Options, changed: [Int]) -> Bool {
+  var waiting = Deque<Int>()
+  for tile in changed { waiting.push_back(tile) }
+  while waiting.pop_front() is some(tile) {
+    narrowed =
+      strike_unlinked(edit options, tile, @neighbors[tile]) + strike_used_up(edit options, tile)
+    for other in narrowed {
+      if options[other].is_empty() { return false }
+      if not waiting.has(other) { waiting.push_back(other) }
+    }
+  }
+
+  true
+}
+
+// A neighbor's word has to be one letter from some word of this tile. Returns those that lost any.
+fn strike_unlinked(edit options: Options, tile: Int, neighbors: [Int]) -> List<Int> {
+  var is_linked = List.filled(words.listed.size, false)
+  for word in options[tile] {
+    for next in links[word] { is_linked[next] = true }
+  }
+
+  var narrowed = List<Int>()
+  for other in neighbors {
+    before = options[other].size
+    options[other].retain(word => is_linked[word])
+    if options[other].size < before { narrowed.push(other) }
+  }
+
+  narrowed
+}
+
+// Only the first two tiles that are down to this tile's word may have it. Returns those that lost
+// it.
+fn strike_used_up(edit options: Options, tile: Int) -> List<Int> {
+  [word] = copy options[tile] else return []
+  if times_settled(options, word) < max_uses { return [] }
+
+  var narrowed = List<Int>(), uses = 0
+  for other in 0..options.size {
+    if options[other] == [word] and uses < max_uses {
+      uses += 1
+    } else if options[other].find(word) is some(at) {
+      _ = options[other].remove(at)
+      narrowed.push(other)
+    }
+  }
+
+  narrowed
+}
+
+fn times_settled(options: Options, word: Int) -> Int {
+  options.count(left => left.size == 1 and left[0] == word)
+}
