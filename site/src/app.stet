@@ -52,6 +52,17 @@ view Progress() {
 
 view Tools() {
   <div class="tools">
+    <button
+      type="button"
+      disabled={game.is_finished}
+      on.click={
+        game.ask_for_hint()
+        keys.focus_floor()
+      }
+    >
+      <Icon name={icons.lightbulb}/>
+      "Hint"
+    </button>
     <button type="button" class="ghost" disabled={not game.can_undo} on.click={game.step_back()}>
       <Icon name={icons.undo_2}/>
       "Undo"

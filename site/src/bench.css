@@ -1,5 +1,8 @@
 .bench { display: grid; gap: 0.75rem }
 
+.tip { margin: 0; padding: 0.6rem 0.8rem; border-radius: 8px; background: light-dark(#fdeec2, #3d3418) }
+.tip:empty { position: absolute; padding: 0 }
+
 .clue { margin: 0; font-size: 1.05rem }
 .clue.stuck { color: var(--coral) }
 

@@ -17,6 +17,7 @@ pub view Bench() {
   live is_fixed = game.current.fixed.has(game.selected)
 
   <section class="bench" aria-label="Selected tile">
+    <p class="tip" role="status">{game.tip}</p>
     if @word is some(word) { <Portrait word={word} is_fixed={@is_fixed}/> } else { <Clue/> }
     if @is_fixed { <Complaint/> } else { <WordField/> }
   </section>

@@ -92,3 +92,25 @@ test "a tile with no neighbors takes any word, even one that stays an egg" {
   lay(tab, 0, 0, "echo")
   expect tab.count(css("#tile-0-0 .egg")) == 1
 }
+
+test "a hint types a word for the player to lay" {
+  tab = open_tab("/")
+  tab.click(tile(0, 0))
+  tab.click("Hint")
+  expect tab.texts(css(".tip")) == ["The floor can still be finished, with BACK on this tile."]
+  expect tab.value("Word") == "BACK" and tab.is_visible("0 of 6 laid")
+  tab.press("enter")
+  expect tab.texts(css("#tile-0-0 .word")) == ["BACK"]
+    and not tab.has_text(css(".bench"), "BACK on")
+}
+
+test "a hint finds the tile that's in the way, before any tile is impossible" {
+  tab = open_tab("/")
+  lay(tab, 2, 1, "bask")
+  lay(tab, 1, 0, "mass")
+  expect tab.count(css(".impossible")) == 0
+  tab.press_in(tile(1, 1), "?")
+  expect tab.texts(css(".tip"))
+    == ["The floor can't be finished as it stands. Lift MASS, and there is a way."]
+  expect selected(tab) == "tile-1-0"
+}

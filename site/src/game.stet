@@ -1,6 +1,7 @@
 // The puzzle that's being played, and the moves that change it.
 import extra/undo
 import ./floor { Floor, Spot }
+import ./hints
 import ./ladder { Scale }
 import ./phrases
 import ./puzzle { Puzzle }
@@ -29,8 +30,13 @@ pub var draft = ""
 // Why the last word was refused.
 pub var complaint = ""
 
+// The latest hint, for as long as its tile stays selected, and the floor that it leads toward.
+pub var tip = ""
+var goal = @current.answer
+
 pub fn select(spot: Spot) {
   @selected = spot
+  @tip = ""
   set_draft("")
 }
 
@@ -100,4 +106,21 @@ fn settle_on_change(before: Floor) {
   tiles = copy @current.floor.tiles
   changed = before.shape.spots().first_where(spot => before.tiles.get(spot) != tiles.get(spot))
   settle(changed else @selected)
+}
+
+// A hint only points the way. It types a word or selects a tile, and leaves the move to the player.
+pub fn ask_for_hint() {
+  is_empty = not @current.floor.tiles.has(@selected)
+  wanted = if is_empty { copy @selected } else { @current.next_spot(@selected) else return }
+  hint = hints.hint(@current, @scale, wanted, @goal)
+  @goal = hint.goal
+  match hint.advice {
+    :lay(spot, word) => {
+      select(spot)
+      set_draft(word)
+    }
+    :lift(spot, _, _, _) => select(spot)
+  }
+
+  @tip = phrases.spell_out(hint.advice)
 }

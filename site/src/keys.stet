@@ -2,9 +2,10 @@
 import widgets/shortcuts { Command }
 import ./game
 
-pub type Shortcut = undo | redo
+pub type Shortcut = hint | undo | redo
 
 pub const commands: List<Command<Shortcut>> = [
+  Command { id: :hint, label: "Get a hint", keys: "?" },
   Command { id: :undo, label: "Undo", keys: "mod+z" },
   Command { id: :redo, label: "Redo", keys: "mod+shift+z" },
 ]
@@ -19,6 +20,7 @@ pub fn focus_floor() {
 pub fn press_anywhere(event: KeyEvent) {
   if @listener.press(event, commands) is some(shortcut) {
     match shortcut {
+      :hint => game.ask_for_hint()
       :undo => game.step_back()
       :redo => game.step_forward()
     }

@@ -1,5 +1,6 @@
 // The sentences that the page puts together.
 import ./floor { Refusal }
+import ./hints { Advice }
 import ./ladder { Place }
 import ./puzzle { Puzzle }
 import ./words
@@ -25,6 +26,27 @@ pub fn why_refused(refusal: Refusal, word: Str) -> Text {
     :clashes(neighbor) =>
       "{word} differs from {neighbor} in {words.differences(word, neighbor)} places, not one."
     :used_up => "{word} is already on the floor twice."
+  }
+}
+
+pub fn spell_out(advice: Advice) -> Text {
+  match advice {
+    :lay(_, word) => "The floor can still be finished, with {word} on this tile."
+    :lift(_, word, is_hopeless, is_enough) => {
+      trouble = if is_hopeless {
+        "The floor can't be finished as it stands."
+      } else {
+        "No way to finish from here has turned up."
+      }
+
+      remedy = if is_enough {
+        "Lift {word}, and there is a way."
+      } else {
+        "Start by lifting {word}."
+      }
+
+      "{trouble} {remedy}"
+    }
   }
 }
 

@@ -1,0 +1,85 @@
+// Advice for someone who's stuck. It builds on the tiles that they've laid, whether or not those
+// are the arrangement's.
+import ./floor { Floor, Spot }
+import ./ladder { Scale }
+import ./puzzle { Puzzle }
+import ./solver { solve }
+
+// These keep a hint to a fraction of a second on the largest floor.
+const guesses_as_it_stands = 1500
+const guesses_per_lift = 100
+
+pub type Advice =
+  | lay(spot: Spot, word: Text)
+  // `is_hopeless` if the floor can't be finished as it stands, rather than that no way was found.
+  // `is_enough` if lifting this one tile is known to mend it.
+  | lift(spot: Spot, word: Text, is_hopeless: Bool, is_enough: Bool)
+
+// `goal` is the finished floor that the advice leads toward. Passing it back for the next hint
+// stops that one from contradicting this.
+pub data Hint { advice: Advice, goal: Floor }
+
+// Gives a word for `wanted`, which is an empty tile, if the floor can still be finished.
+pub fn hint(puzzle: Puzzle, scale: Scale, wanted: Spot, last_goal: Floor) -> Hint {
+  require puzzle.floor.shape.has(wanted) and not puzzle.floor.tiles.has(wanted)
+
+  // A word that's suggested belongs to a finished floor, which has every tile that's down so far.
+  claim if result.advice is :lay(spot, word) {
+    spot == wanted and result.goal.tiles.get(spot) == word and can_reach(puzzle.floor, result.goal)
+  }
+
+  // Nobody is told to lift a fixed tile, an empty one, or one that the arrangement has too.
+  claim if result.advice is :lift(spot, word, _, _) {
+    not puzzle.fixed.has(spot)
+      and puzzle.floor.tiles.get(spot) == word
+      and puzzle.answer.tiles.get(spot) != word
+  }
+
+  if can_reach(puzzle.floor, last_goal) { return word_from(last_goal, wanted) }
+  if can_reach(puzzle.floor, puzzle.answer) { return word_from(puzzle.answer, wanted) }
+  match solve(puzzle.floor, scale, 0, guesses_as_it_stands) {
+    :found(goal) => word_from(goal, wanted)
+    :dead_end => tile_to_lift(puzzle, scale, true)
+    :gave_up => tile_to_lift(puzzle, scale, false)
+  }
+}
+
+fn can_reach(position: Floor, goal: Floor) -> Bool {
+  goal.is_complete() and position.is_part_of(goal)
+}
+
+fn word_from(goal: Floor, spot: Spot) -> Hint {
+  Hint { advice: :lay(spot, goal.tiles.get(spot) else panic("the goal is complete")), goal }
+}
+
+// Lifting every tile that strays from the arrangement always works, so one of them is to blame.
+fn tile_to_lift(puzzle: Puzzle, scale: Scale, is_hopeless: Bool) -> Hint {
+  claim result.advice is :lift(spot, word, _, _)
+    and puzzle.floor.tiles.get(spot) == word
+    and puzzle.answer.tiles.get(spot) != word
+
+  strays = puzzle.laid_spots()
+    .filter(spot => puzzle.floor.tiles.get(spot) != puzzle.answer.tiles.get(spot))
+  for spot in strays {
+    if way_without(puzzle, scale, spot) is some(goal) {
+      return Hint { advice: :lift(spot, word_at(puzzle, spot), is_hopeless, true), goal }
+    }
+  }
+
+  Hint {
+    advice: :lift(strays[0], word_at(puzzle, strays[0]), is_hopeless, false),
+    goal: puzzle.answer,
+  }
+}
+
+fn way_without(puzzle: Puzzle, scale: Scale, spot: Spot) -> Floor? {
+  var position = puzzle.floor
+  position.lift(spot)
+  if position.is_part_of(puzzle.answer) { return puzzle.answer }
+  :found(goal) = solve(position, scale, 0, guesses_per_lift) else return none
+  goal
+}
+
+fn word_at(puzzle: Puzzle, spot: Spot) -> Text {
+  puzzle.floor.tiles.get(spot) else panic("a stray tile has a word")
+}
