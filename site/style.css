@@ -58,6 +58,9 @@ h2, h3 { font-family: var(--font-heading) }
 .progress p { display: flex; justify-content: space-between; margin: 0; color: var(--muted-foreground) }
 .progress progress { width: 100% }
 
+.recut { display: flex; align-items: center; gap: 0.35rem }
+.recut button:first-of-type { margin-inline-start: auto }
+
 .tools { display: flex; gap: 0.25rem; margin-top: -0.25rem; padding-bottom: 0.75rem; border-bottom: 1px solid var(--rule) }
 
 dialog { background: var(--paper) }

@@ -2,6 +2,7 @@ import icons { Icon }
 import ./bench { Bench }
 import ./board { Board }
 import ./creature { Picture }
+import ./cutter { Extent }
 import ./game
 import ./house { House }
 import ./keys
@@ -25,6 +26,7 @@ view Page() {
       <Board/>
       <div class="panel">
         <Progress/>
+        if game.room == :courtyard { <Recut/> }
         <Tools/>
         <Bench/>
       </div>
@@ -48,6 +50,17 @@ view Progress() {
     <p><span>"{game.fish} to {game.bird}"</span> <span>{phrases.progress(game.current)}</span></p>
     <progress aria-label="Tiles laid" value={@laid} max={@total}></progress>
   </header>
+}
+
+view Recut() {
+  <div class="recut" role="group" aria-label="Cut a new floor">
+    "Cut a new floor"
+    for extent in Extent.all {
+      <button type="button" class="small" on.click={game.cut_new_floor(extent)}>
+        {extent.title}
+      </button>
+    }
+  </div>
 }
 
 view Tools() {

@@ -1,5 +1,6 @@
 // The puzzle that's being played, and the moves that change it.
 import extra/undo
+import ./cutter { Extent }
 import ./floor { Floor, Spot }
 import ./hints
 import ./ladder { Scale }
@@ -64,7 +65,7 @@ pub fn enter(next_room: Room) {
 // Another tab has saved. If it changed this floor, Undo would erase its work, so that's forgotten.
 pub fn catch_up() {
   latest = saves.puzzle_in(@room)
-  if latest == @current { return }
+  if latest.plan() == @current.plan() and latest.floor == @current.floor { return }
   @current = latest
   @history.clear()
   select(@current.first_spot())
@@ -90,6 +91,12 @@ pub fn start_over() {
   settle(@current.first_spot())
 }
 
+// The floor that this replaces can be brought back with Undo.
+pub fn cut_new_floor(extent: Extent) {
+  @history.record(replace(edit @current, cutter.new_puzzle(extent, Random.below(1_000_000_000))))
+  settle(@current.first_spot())
+}
+
 pub fn step_back() {
   before = copy @current.floor
   @history.undo(edit @current)
@@ -103,9 +110,9 @@ pub fn step_forward() {
 }
 
 fn settle_on_change(before: Floor) {
-  tiles = copy @current.floor.tiles
-  changed = before.shape.spots().first_where(spot => before.tiles.get(spot) != tiles.get(spot))
-  settle(changed else @selected)
+  after = copy @current.floor
+  changed = after.shape.spots().first_where(spot => before.tiles.get(spot) != after.tiles.get(spot))
+  settle(changed else @current.first_spot())
 }
 
 // A hint only points the way. It types a word or selects a tile, and leaves the move to the player.

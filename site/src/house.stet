@@ -44,7 +44,9 @@ view RoomCard(room: Room, ...button) {
   >
     <Miniature puzzle={@puzzle}/>
     <b>{room.title}</b>
-    <small>"{@puzzle.fish()} to {@puzzle.bird()}"</small>
+    <small>
+      if room == :courtyard { "Endless new floors" } else { "{@puzzle.fish()} to {@puzzle.bird()}" }
+    </small>
     <small class="progress" class.done={@puzzle.floor.is_complete()}>
       {phrases.progress(@puzzle)}
     </small>

@@ -1,5 +1,5 @@
 import test_tabs { css, open_tab }
-import ./helpers { enter, lay, shown }
+import ./helpers { enter, lay, shown, tile }
 
 with test_tabs
 
@@ -24,4 +24,20 @@ test "choosing the room that's already open keeps its Undo" {
   lay(tab, 2, 1, "bask")
   enter(tab, "doorstep")
   expect tab.is_enabled("Undo") and not tab.is_visible("Choose a floor")
+}
+
+test "the courtyard cuts a new floor, which is saved, and Undo brings back the old one" {
+  tab = open_tab("/")
+  enter(tab, "courtyard")
+  lay(tab, 3, 1, "sham")
+  first = shown(tab)
+  tab.click("Large")
+  second = shown(tab)
+  expect tab.count(css(".tile")) == 36 and tab.is_visible("0 of 26 laid")
+  tab.click(tile(5, 5))
+  tab.click("Undo")
+  expect shown(tab) == first and tab.count(css(".tile[aria-current=true]")) == 1
+  tab.click("Redo")
+  tab.reload()
+  expect shown(tab) == second
 }

@@ -112,6 +112,14 @@ pub fn Puzzle.read(plan: [Text]) -> Puzzle? {
   Puzzle.cut(arrangement, kept)
 }
 
+pub fn Puzzle.plan(self) -> List<Text> {
+  @answer.shape.spots().chunks(@answer.shape.columns).map(row => {
+    row
+      .map(spot => if @fixed.has(spot) { @answer_at(spot) } else { @answer_at(spot).lower_ascii() })
+      .join(" ")
+  })
+}
+
 // Nobody is told to give up on a good position: as long as the tiles that are down are part of some
 // completed arrangement, no tile is marked impossible.
 pub proof fn no_false_alarm(position: Floor, finished: Floor, spot: Spot) {

@@ -1,4 +1,5 @@
-// The floors that come with the page, from the easiest to the hardest.
+// The floors that come with the page, from the easiest to the hardest. The courtyard comes last,
+// and its plan is only the first of as many as the player cares to cut.
 import ./puzzle { Puzzle }
 
 pub table Room | title: Str {
@@ -11,6 +12,7 @@ pub table Room | title: Str {
   orangery     | "The Orangery"
   gallery      | "The Gallery"
   great_hall   | "The Great Hall"
+  courtyard    | "The Courtyard"
 }
 
 pub fn Room.puzzle(self) -> Puzzle {
@@ -75,6 +77,12 @@ fn plan_of(room: Room) -> Str {
       MIST list lift loft soft SOOT
       fist gist LIST lift sift soft
       FISH fist gist gift RIFT sift
+      """
+    :courtyard => """
+      SEAT sear tear TEAL
+      scat SCAR sear seal
+      scad scam seam SEAS
+      SHAD sham spam spas
       """
   }
 }

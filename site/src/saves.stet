@@ -8,7 +8,12 @@ import ./rooms { Room }
 
 // Rooms go by name, and floors are plain rows of words. They're checked against the rules as
 // they're read, so one that's damaged can neither break a rule nor cost the other rooms their work.
-data Saved { last_room: Text = "", floors: Map<Text, List<Text>> = Map() }
+data Saved {
+  last_room: Text = "",
+  floors: Map<Text, List<Text>> = Map(),
+  courtyard_plan: List<Text> = [],
+}
+
 Saved is Json
 
 live slot = storage.slot("fish-to-fowl", Saved {}, on.outside_change: game.catch_up())
@@ -16,7 +21,8 @@ live slot = storage.slot("fish-to-fowl", Saved {}, on.outside_change: game.catch
 pub live last_room = Room.from_name(@slot.value.last_room) else Room.doorstep
 
 pub fn puzzle_in(room: Room) -> Puzzle {
-  var puzzle = room.puzzle()
+  recut = if room == :courtyard { Puzzle.read(@slot.value.courtyard_plan) } else { none }
+  var puzzle = recut else room.puzzle()
   if @slot.value.floors.get(room.name) is some(rows) and Floor.read(rows) is some(position) {
     puzzle.resume(position)
   }
@@ -28,5 +34,6 @@ pub fn keep(room: Room, puzzle: Puzzle) {
   @slot.change(saved => {
     saved.last_room = room.name
     saved.floors[room.name] = puzzle.floor.write()
+    if room == :courtyard { saved.courtyard_plan = puzzle.plan() }
   })
 }
