@@ -3,6 +3,7 @@ import ./bench { Bench }
 import ./board { Board }
 import ./creature { Picture }
 import ./cutter { Extent }
+import ./finale { Finale }
 import ./game
 import ./house { House }
 import ./keys
@@ -28,6 +29,7 @@ view Page() {
         <Progress/>
         if game.room == :courtyard { <Recut/> }
         <Tools/>
+        if game.is_finished { <Finale/> }
         <Bench/>
       </div>
     </main>

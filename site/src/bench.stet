@@ -19,7 +19,7 @@ pub view Bench() {
   <section class="bench" aria-label="Selected tile">
     <p class="tip" role="status">{game.tip}</p>
     if @word is some(word) { <Portrait word={word} is_fixed={@is_fixed}/> } else { <Clue/> }
-    if @is_fixed { <Complaint/> } else { <WordField/> }
+    if @is_fixed or game.is_finished { <Complaint/> } else { <WordField/> }
   </section>
 }
 

@@ -89,3 +89,16 @@
 }
 
 .draft > span { height: 1.3em; border-bottom: 2px solid #b5a47e }
+
+@media (prefers-reduced-motion: no-preference) {
+  .face { animation: settle 0.25s ease-out }
+
+  /* A wave runs over a finished floor, from the fish to the bird. */
+  .lively .tile { animation: swell 0.7s ease-in-out var(--delay) }
+}
+
+@keyframes settle { from { opacity: 0; scale: 1.15 } }
+@keyframes swell { 50% { z-index: 2; scale: 1.07; filter: brightness(1.15) } }
+
+/* Nothing interrupts a finished floor, unless someone is moving over it by keyboard. */
+.lively .tile:not(:focus-visible) { outline: none }

@@ -4,6 +4,7 @@ import ./creature { Picture }
 import ./floor { Outlook, Spot }
 import ./game
 import ./keys
+import ./puzzle { fish_spot }
 import ./words
 
 pub view Board() {
@@ -11,6 +12,7 @@ pub view Board() {
 
   <div
     class="floor"
+    class.lively={game.is_finished}
     role="group"
     aria-label="Floor"
     style.--rows="{@shape.rows}"
@@ -31,6 +33,7 @@ view Tile(spot: Spot) {
     id="tile-{spot.row}-{spot.column}"
     tabindex={if @is_selected { 0 } else { -1 }}
     class="plain tile"
+    style.--delay="{110 * spot.steps_to(fish_spot(game.current.floor.shape))}ms"
     class.fixed={@is_fixed}
     aria-current={@is_selected}
     on.click={

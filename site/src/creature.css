@@ -13,3 +13,19 @@
 
 .egg path { fill: #f8f2e2 }
 .egg circle { fill: #a98c62; stroke: none }
+
+/* Inside anything that's `lively`, a creature swims or flies for a few seconds, after `--delay`. */
+.tail { transform-origin: 30px 50px }
+.near-wing, .far-wing { transform-origin: 58px 48px }
+
+@media (prefers-reduced-motion: no-preference) {
+  :global(.lively) .swimmer { animation: bob 1.6s ease-in-out var(--delay, 0s) 4 }
+  :global(.lively) .tail { animation: swish 0.8s ease-in-out var(--delay, 0s) 8 }
+  :global(.lively) .near-wing, :global(.lively) .far-wing {
+    animation: flap 0.8s ease-in-out var(--delay, 0s) 8;
+  }
+}
+
+@keyframes bob { 50% { transform: translate(1.5px, -3px) } }
+@keyframes swish { 50% { transform: scaleX(0.72) rotate(5deg) } }
+@keyframes flap { 50% { transform: rotate(-10deg) scaleY(0.55) } }

@@ -8,7 +8,7 @@ pub view Picture(percent_bird: Int?) {
   <svg class="picture" viewBox="0 0 100 100" aria-hidden="true">
     if percent_bird is some(percent) {
       <Scenery share={F64(percent) / 100.0}/>
-      <Creature share={F64(percent) / 100.0}/>
+      <g class="swimmer"><Creature share={F64(percent) / 100.0}/></g>
     } else {
       <Egg/>
     }
