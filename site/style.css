@@ -63,6 +63,25 @@ h2, h3 { font-family: var(--font-heading) }
 
 .tools { display: flex; gap: 0.25rem; margin-top: -0.25rem; padding-bottom: 0.75rem; border-bottom: 1px solid var(--rule) }
 
+.footnote { display: grid; gap: 0.5rem; padding-top: 1rem; border-top: 1px solid var(--rule) }
+.footnote p { margin: 0; color: var(--muted-foreground) }
+
 dialog { background: var(--paper) }
 .dialog-top { display: flex; align-items: center; justify-content: space-between; margin-bottom: 0.75rem }
 .dialog-top h2 { margin: 0; font-size: 1.5rem; font-weight: 700 }
+
+/* On a narrow screen the panel goes under the floor, and is kept short so that both are in view. */
+@media (max-width: 56rem) {
+  .page { padding: 0.5rem }
+  .masthead { gap: 0.5rem; margin-bottom: 0.5rem }
+  .masthead h1 { font-size: clamp(1.15rem, 5.6vw, 2rem) }
+  .masthead nav { gap: 0 }
+  .frieze { display: none }
+  .workshop { grid-template-columns: minmax(0, 1fr); gap: 0.6rem }
+  .panel { gap: 0.6rem; padding: 0.7rem }
+  .progress { grid-template-columns: auto 1fr; align-items: baseline }
+  .progress h2 { font-size: 1.15rem }
+  .progress p { justify-content: end }
+  .progress p span:first-child, .progress progress { display: none }
+  .tools { margin: 0; padding-bottom: 0.5rem }
+}

@@ -5,12 +5,15 @@ import ./creature { Picture }
 import ./cutter { Extent }
 import ./finale { Finale }
 import ./game
+import ./help { Help }
 import ./house { House }
 import ./keys
 import ./phrases
+import ./saves
 
 view Page() {
   var is_choosing = false
+  var is_learning = false
 
   <div class="page" on.keydown={keys.press_anywhere(event)}>
     <header class="masthead">
@@ -20,6 +23,10 @@ view Page() {
         <button type="button" on.click={@is_choosing = true}>
           <Icon name={icons.layout_grid}/>
           "Floors"
+        </button>
+        <button type="button" class="ghost" aria-label="How to play" on.click={@is_learning = true}>
+          <Icon name={icons.circle_question_mark}/>
+          <span class="wide-only">"How to play"</span>
         </button>
       </nav>
     </header>
@@ -31,9 +38,11 @@ view Page() {
         <Tools/>
         if game.is_finished { <Finale/> }
         <Bench/>
+        <Footnote/>
       </div>
     </main>
     if @is_choosing { <House on.close={@is_choosing = false}/> }
+    if @is_learning { <Help on.close={@is_learning = false}/> }
   </div>
 }
 
@@ -101,4 +110,21 @@ view Tools() {
       "Start over"
     </button>
   </div>
+}
+
+view Footnote() {
+  <footer class="footnote">
+    <label>
+      <input
+        type="checkbox"
+        role="switch"
+        checked={saves.shows_words}
+        on.change={saves.show_words(checked)}
+      />
+      "Show the words that fit"
+    </label>
+    <p>
+      "Every tile must be one letter from each tile that it borders. No word may appear more than twice."
+    </p>
+  </footer>
 }

@@ -1,4 +1,5 @@
 import test_tabs { css, open_tab }
+import ./helpers { enter }
 
 with test_tabs
 
@@ -6,4 +7,18 @@ test "the frieze runs from the sea to the sky" {
   tab = open_tab("/")
   expect tab.attribute(css(".frieze > :first-child .ground"), "fill") == "#143a66ff"
   expect tab.attribute(css(".frieze > :last-child .ground"), "fill") == "#fde7b5ff"
+}
+
+test "the largest floor fits a phone, with the words for a tile on the same screen" {
+  tab = open_tab("/")
+  tab.resize(360, 740)
+  enter(tab, "great_hall")
+  expect not tab.overflows_horizontally(css("html"))
+  tray = tab.bounding_box(css("[role=listbox]"))
+  expect tray.y + tray.height <= 740.0
+}
+
+test "nothing that's clicked or typed at random breaks the page" {
+  set_time_limit(120s)
+  open_tab("/").run_random_steps(120)
 }

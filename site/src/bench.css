@@ -66,3 +66,9 @@
   letter-spacing: 0.08em;
   text-align: center;
 }
+
+@media (max-width: 56rem) {
+  .bench { gap: 0.5rem }
+  .clue { font-size: 1rem }
+  .entry :global([role="listbox"]) { grid-template-columns: none; grid-auto-flow: column; grid-auto-columns: 3.9rem; overflow-x: auto }
+}

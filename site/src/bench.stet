@@ -4,6 +4,7 @@ import ./creature { Picture }
 import ./game
 import ./keys
 import ./phrases { in_prose }
+import ./saves
 
 // A tile with no filled neighbor takes any word, and that's too many to draw.
 const max_shown = 48
@@ -74,15 +75,11 @@ view Remedies() {
 }
 
 view WordField() {
-  live matches = match @outlook {
-    :open(words) => words.filter(other => other.starts_with(game.draft) and other != @word)
+  live is_offering = saves.shows_words and not (@neighbors.is_empty() and game.draft.is_empty())
+  live offered = match @outlook {
+    :open(words) if @is_offering =>
+      words.filter(other => other.starts_with(game.draft) and other != @word)
     else => List<Text>()
-  }
-
-  live offered = if @neighbors.is_empty() and game.draft.is_empty() {
-    List<Text>()
-  } else {
-    @matches
   }
 
   <form class="entry" on.submit={game.lay(game.draft)} on.keydown.escape={keys.focus_floor()}>

@@ -114,3 +114,14 @@ test "a hint finds the tile that's in the way, before any tile is impossible" {
     == ["The floor can't be finished as it stands. Lift MASS, and there is a way."]
   expect selected(tab) == "tile-1-0"
 }
+
+test "the words that fit can be hidden, which is remembered, and typing still works" {
+  tab = open_tab("/")
+  expect offered(tab) == ["BASK"]
+  tab.click("Show the words that fit")
+  tab.reload()
+  expect offered(tab).is_empty()
+  tab.type("Word", "bask")
+  tab.press("enter")
+  expect tab.is_visible("1 of 6 laid")
+}

@@ -102,3 +102,14 @@
 
 /* Nothing interrupts a finished floor, unless someone is moving over it by keyboard. */
 .lively .tile:not(:focus-visible) { outline: none }
+
+@media (max-width: 56rem) {
+  .floor {
+    gap: 2px;
+    width: min(100%, max(21rem, 55dvh * var(--columns) / var(--rows)));
+    padding: 4px;
+    border-radius: 8px;
+  }
+
+  .tile[aria-current="true"] { outline-width: 3px }
+}

@@ -12,6 +12,7 @@ data Saved {
   last_room: Text = "",
   floors: Map<Text, List<Text>> = Map(),
   courtyard_plan: List<Text> = [],
+  shows_words: Bool = true,
 }
 
 Saved is Json
@@ -19,6 +20,9 @@ Saved is Json
 live slot = storage.slot("fish-to-fowl", Saved {}, on.outside_change: game.catch_up())
 
 pub live last_room = Room.from_name(@slot.value.last_room) else Room.doorstep
+pub live shows_words = @slot.value.shows_words
+
+pub fn show_words(is_on: Bool) { @slot.change(saved => saved.shows_words = is_on) }
 
 pub fn puzzle_in(room: Room) -> Puzzle {
   recut = if room == :courtyard { Puzzle.read(@slot.value.courtyard_plan) } else { none }

@@ -1,0 +1,58 @@
+// The dialog that explains the puzzle.
+import icons { Icon }
+import widgets/dialog
+import widgets/shortcuts
+import ./creature { Picture }
+import ./keys
+import ./words
+
+pub view Help(on.close) {
+  <dialog.Dialog class="help" aria-label="How to play" on.close={on.close()}>
+    <header class="dialog-top">
+      <h2>"How to play"</h2>
+      <button type="button" class="ghost icon" aria-label="Close" on.click={on.close()}>
+        <Icon name={icons.x}/>
+      </button>
+    </header>
+    <ul>
+      <li>
+        "Fill each empty tile with one of the {words.listed.size.with_commas()} listed words. "
+        "Tiles with a dark label are fixed."
+      </li>
+      <li>
+        "Tiles that share an edge must differ by " <b>"exactly one letter"</b>
+        ", in the same position, as FISH and FIST do."
+      </li>
+      <li>"A word may appear " <b>"twice at most"</b> "."</li>
+      <li>
+        "A tile is marked " <b>"impossible"</b> " when no listed word fits its neighbors, and "
+        <b>"used up"</b> " when each word that fits is already down twice."
+      </li>
+      <li>"Every floor can be finished, and any way that keeps the rules counts."</li>
+    </ul>
+    <Metamorphosis/>
+    <h3>"Keys"</h3>
+    <p>
+      "Arrows move over the floor. Type a word and press Enter to lay it, or Backspace to lift one."
+    </p>
+    <shortcuts.Sheet commands={keys.commands}/>
+  </dialog.Dialog>
+}
+
+view Metamorphosis() {
+  var percent = 50
+
+  <div class="metamorphosis">
+    <div class="specimen"><Picture percent_bird={@percent}/></div>
+    <div>
+      <p>
+        "A creature shows how many one-letter steps its word is from the fish and from the bird. "
+        "The nearer the bird, the more its fins are wings."
+      </p>
+      <label>
+        "{@percent}% bird"
+        <input type="range" min="0" max="100" value={edit @percent}/>
+      </label>
+    </div>
+  </div>
+}
