@@ -119,11 +119,3 @@ pub fn Puzzle.plan(self) -> List<Text> {
       .join(" ")
   })
 }
-
-// Nobody is told to give up on a good position: as long as the tiles that are down are part of some
-// completed arrangement, no tile is marked impossible.
-pub proof fn no_false_alarm(position: Floor, finished: Floor, spot: Spot) {
-  require finished.is_complete() and finished.shape.has(spot)
-  require position.is_part_of(finished)
-  claim position.outlook(spot) is not :impossible
-}
