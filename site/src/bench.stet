@@ -1,6 +1,7 @@
 // The workbench beside the floor, where a word is chosen for the selected tile.
 import widgets/combobox
 import ./creature { Picture }
+import ./floor { Spot }
 import ./game
 import ./keys
 import ./phrases { in_prose }
@@ -36,7 +37,7 @@ view Portrait(word: Str, is_fixed: Bool) {
       <p class="whereabouts">{phrases.whereabouts(@place, game.fish, game.bird)}</p>
     </div>
     if not is_fixed {
-      <button type="button" class="small" on.click={game.lift(game.selected)}>"Lift"</button>
+      <button type="button" class="small" on.click={lift(game.selected)}>"Lift"</button>
     }
   </div>
 }
@@ -69,9 +70,28 @@ view Remedies() {
         if spot.touches(game.selected)
         key (spot.row, spot.column) {
       neighbor = @tiles.get(spot) else continue
-      <button type="button" class="small" on.click={game.lift(spot)}>"Lift {neighbor}"</button>
+      <button type="button" class="small" on.click={lift(spot)}>"Lift {neighbor}"</button>
     }
   </div>
+}
+
+fn pick(option: Str) {
+  if pause.running and game.draft.is_empty() { return }
+  game.lay(option)
+  pause()
+}
+
+// A pick moves on to the next tile, so the second half of a double click would lay a word that
+// nobody has seen. Picks that aren't typed are ignored for a moment.
+action pause() {
+  restart if running
+
+  await sleep(350ms)
+}
+
+fn lift(spot: Spot) {
+  game.lift(spot)
+  keys.focus_floor()
 }
 
 view WordField() {
@@ -96,7 +116,7 @@ view WordField() {
       no_options=""
       popup_label="Words that fit"
       on.input={game.set_draft(value)}
-      on.pick={game.lay(value)}
+      on.pick={pick(value)}
     >
       view row(option) {
         <Picture percent_bird={game.scale.place(option)?.percent_bird()}/>

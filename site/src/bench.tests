@@ -1,4 +1,4 @@
-import test_tabs { css, open_tab }
+import test_tabs { css, open_blank_tab, open_tab, wait }
 import ./helpers { lay, offered, selected, shown, tile }
 
 with test_tabs
@@ -124,4 +124,21 @@ test "the words that fit can be hidden, which is remembered, and typing still wo
   tab.type("Word", "bask")
   tab.press("enter")
   expect tab.is_visible("1 of 6 laid")
+}
+
+test "a double click lays one word, and a later click lays another" {
+  tab = open_tab("/")
+  tab.double_click(css("[role=option]"))
+  expect tab.is_visible("1 of 6 laid")
+  wait(1s)
+  tab.click(css("[role=option]", text: "BUSK"))
+  expect tab.is_visible("2 of 6 laid")
+}
+
+test "tapping a word doesn't bring up a phone's keyboard" {
+  tab = open_blank_tab()
+  tab.add_touch_screen()
+  tab.visit("/")
+  tab.tap(css("[role=option]"))
+  expect tab.is_visible("1 of 6 laid") and not tab.is_focused("Word")
 }

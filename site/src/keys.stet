@@ -16,7 +16,8 @@ pub fn focus_floor() {
   Window.focus("tile-{game.selected.row}-{game.selected.column}")
 }
 
-// A letter goes to the selected tile, wherever the focus is.
+// A letter goes to the selected tile, wherever the focus is. So do the floor's other keys, while
+// nothing has it.
 pub fn press_anywhere(event: KeyEvent) {
   if @listener.press(event, commands) is some(shortcut) {
     match shortcut {
@@ -28,6 +29,7 @@ pub fn press_anywhere(event: KeyEvent) {
     game.set_draft(game.draft + event.key)
     event.prevent_default()
   } else {
+    if event.target_is_self { press_on_floor(event) }
     return
   }
 

@@ -64,3 +64,14 @@ test "each move can be undone and redone, even starting over" {
   tab.click("Redo")
   expect shown(tab) == laid
 }
+
+test "the arrows work before anything has been clicked, and after a lift" {
+  tab = open_tab("/")
+  tab.press("up")
+  expect selected(tab) == "tile-1-1"
+  press_all(tab, "b u s k enter")
+  tab.click(tile(1, 1))
+  tab.click("Lift")
+  tab.press("up")
+  expect selected(tab) == "tile-0-1"
+}
