@@ -6,6 +6,7 @@
   --font-heading: "Iowan Old Style", "Palatino Linotype", Palatino, Georgia, "Liberation Serif", serif;
   --plaster: light-dark(#f7f0e1, #131a2a);
   --paper: light-dark(#fffbf1, #1c253a);
+  --button: light-dark(#ede2c9, #2a3552);
   --rule: light-dark(#e0d3b8, #323e5a);
   --grout: light-dark(#cdbd9c, #0b101c);
   --mortar: light-dark(#ebdfc5, #222c44);
@@ -14,6 +15,10 @@
   --gold: #ffd27a;
   --coral: light-dark(#c2412d, #ff8f78);
 }
+
+button:not(.primary, .ghost, .plain) { background: var(--button) }
+button:not(.primary, .ghost, .plain):hover { background: var(--rule) }
+input:not([type="checkbox"], [type="range"]) { background: light-dark(#fff, #131a2a) }
 
 html, body { background: var(--plaster) }
 
@@ -43,34 +48,11 @@ h2, h3 { font-family: var(--font-heading) }
   align-items: start;
 }
 
-.panel {
-  display: grid;
-  grid-template-columns: minmax(0, 1fr);
-  gap: 1rem;
-  padding: 1.25rem;
-  border: 1px solid var(--rule);
-  border-radius: 12px;
-  background: var(--paper);
-}
-
-.progress { display: grid; gap: 0.3rem }
-.progress h2 { margin: 0; font-size: 1.5rem; font-weight: 700 }
-.progress p { display: flex; justify-content: space-between; margin: 0; color: var(--muted-foreground) }
-.progress progress { width: 100% }
-
-.recut { display: flex; align-items: center; gap: 0.35rem }
-.recut button:first-of-type { margin-inline-start: auto }
-
-.tools { display: flex; gap: 0.25rem; margin-top: -0.25rem; padding-bottom: 0.75rem; border-bottom: 1px solid var(--rule) }
-
-.footnote { display: grid; gap: 0.5rem; padding-top: 1rem; border-top: 1px solid var(--rule) }
-.footnote p { margin: 0; color: var(--muted-foreground) }
-
-dialog { background: var(--paper) }
+dialog { max-width: none; background: var(--paper) }
 .dialog-top { display: flex; align-items: center; justify-content: space-between; margin-bottom: 0.75rem }
 .dialog-top h2 { margin: 0; font-size: 1.5rem; font-weight: 700 }
 
-/* On a narrow screen the panel goes under the floor, and is kept short so that both are in view. */
+/* On a narrow screen the panel goes under the floor. */
 @media (max-width: 56rem) {
   .page { padding: 0.5rem }
   .masthead { gap: 0.5rem; margin-bottom: 0.5rem }
@@ -78,10 +60,4 @@ dialog { background: var(--paper) }
   .masthead nav { gap: 0 }
   .frieze { display: none }
   .workshop { grid-template-columns: minmax(0, 1fr); gap: 0.6rem }
-  .panel { gap: 0.6rem; padding: 0.7rem }
-  .progress { grid-template-columns: auto 1fr; align-items: baseline }
-  .progress h2 { font-size: 1.15rem }
-  .progress p { justify-content: end }
-  .progress p span:first-child, .progress progress { display: none }
-  .tools { margin: 0; padding-bottom: 0.5rem }
 }

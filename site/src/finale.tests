@@ -21,7 +21,7 @@ test "the last tile finishes the floor, and leads on to the next room" {
   tab.click("On to The Pantry")
   expect tab.is_visible("CARP to HAWK") and not tab.is_visible("Fins into wings!")
   tab.click("Floors")
-  expect tab.texts(css("#room-doorstep .progress")) == ["Finished"]
+  expect tab.texts(css("#room-doorstep .tally")) == ["Finished"]
 }
 
 test "lifting a tile reopens a finished floor" {

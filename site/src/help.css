@@ -1,7 +1,6 @@
-.help { width: min(36rem, 100vw - 1.5rem); max-width: none }
-.help ul { display: grid; gap: 0.35rem; margin: 0 0 1rem; padding-inline-start: 1.2rem }
-.help h3 { margin: 1rem 0 0.25rem; font-size: 1.15rem }
-.help p { margin: 0 0 0.5rem }
+ul { display: grid; gap: 0.35rem; margin: 0 0 1rem; padding-inline-start: 1.2rem }
+h3 { margin: 1rem 0 0.25rem; font-size: 1.15rem }
+p { margin: 0 0 0.5rem }
 
 .metamorphosis { display: grid; grid-template-columns: min(9rem, 30%) 1fr; gap: 1rem; align-items: center }
 .specimen { border-radius: 8px; overflow: hidden }

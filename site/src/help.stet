@@ -1,27 +1,20 @@
 // The dialog that explains the puzzle.
-import icons { Icon }
-import widgets/dialog
 import widgets/shortcuts
 import ./creature { Picture }
 import ./keys
+import ./titled_dialog { TitledDialog }
 import ./words
 
 pub view Help(on.close) {
-  <dialog.Dialog class="help" aria-label="How to play" on.close={on.close()}>
-    <header class="dialog-top">
-      <h2>"How to play"</h2>
-      <button type="button" class="ghost icon" aria-label="Close" on.click={on.close()}>
-        <Icon name={icons.x}/>
-      </button>
-    </header>
+  <TitledDialog title="How to play" width_rem={36} on.close={on.close()}>
     <ul>
       <li>
         "Fill each empty tile with one of the {words.listed.size.with_commas()} listed words. "
         "Tiles with a dark label are fixed."
       </li>
       <li>
-        "Tiles that share an edge must differ by " <b>"exactly one letter"</b>
-        ", in the same position, as FISH and FIST do."
+        "Tiles that share an edge must differ in " <b>"exactly one position"</b>
+        ", as FISH and FIST do."
       </li>
       <li>"A word may appear " <b>"twice at most"</b> "."</li>
       <li>
@@ -36,7 +29,7 @@ pub view Help(on.close) {
       "Arrows move over the floor. Type a word and press Enter to lay it, or Backspace to lift one."
     </p>
     <shortcuts.Sheet commands={keys.commands}/>
-  </dialog.Dialog>
+  </TitledDialog>
 }
 
 view Metamorphosis() {

@@ -1,5 +1,3 @@
-.house { width: min(62rem, 100vw - 1.5rem); max-width: none }
-
 .rooms { display: grid; grid-template-columns: repeat(auto-fill, minmax(9.5rem, 1fr)); gap: 0.75rem }
 
 .room {
@@ -31,3 +29,9 @@
 }
 
 .miniature > span { aspect-ratio: 1; background: var(--mortar) }
+
+@media (max-width: 30rem) {
+  .rooms { grid-template-columns: 1fr 1fr; gap: 0.5rem }
+  .plinth { height: 7.5rem }
+  .miniature { grid-template-columns: repeat(var(--columns), min(1.8rem, 6.6rem / var(--columns))) }
+}

@@ -1,6 +1,4 @@
 // The dialog for choosing a room, which shows how far each floor has got.
-import icons { Icon }
-import widgets/dialog
 import ./creature { Picture }
 import ./game
 import ./ladder { Scale }
@@ -8,15 +6,10 @@ import ./phrases
 import ./puzzle { Puzzle }
 import ./rooms { Room }
 import ./saves
+import ./titled_dialog { TitledDialog }
 
 pub view House(on.close) {
-  <dialog.Dialog class="house" aria-label="Floors" on.close={on.close()}>
-    <header class="dialog-top">
-      <h2>"Choose a floor"</h2>
-      <button type="button" class="ghost icon" aria-label="Close" on.click={on.close()}>
-        <Icon name={icons.x}/>
-      </button>
-    </header>
+  <TitledDialog title="Choose a floor" width_rem={62} on.close={on.close()}>
     <div class="rooms">
       for room in Room.all {
         <RoomCard
@@ -28,7 +21,7 @@ pub view House(on.close) {
         />
       }
     </div>
-  </dialog.Dialog>
+  </TitledDialog>
 }
 
 view RoomCard(room: Room, ...button) {
@@ -47,7 +40,7 @@ view RoomCard(room: Room, ...button) {
     <small>
       if room == :courtyard { "Endless new floors" } else { "{@puzzle.fish()} to {@puzzle.bird()}" }
     </small>
-    <small class="progress" class.done={@puzzle.floor.is_complete()}>
+    <small class="tally" class.done={@puzzle.floor.is_complete()}>
       {phrases.progress(@puzzle)}
     </small>
   </button>

@@ -1,0 +1,98 @@
+// Everything beside the floor: how it's going, the tools, and the bench.
+import icons { Icon }
+import ./bench { Bench }
+import ./cutter { Extent }
+import ./finale { Finale }
+import ./game
+import ./keys
+import ./phrases
+import ./saves
+
+pub view Panel() {
+  <div class="panel">
+    <Progress/>
+    if game.room == :courtyard { <Recut/> }
+    <Tools/>
+    if game.is_finished { <Finale/> }
+    <Bench/>
+    <Footnote/>
+  </div>
+}
+
+view Progress() {
+  live laid = game.current.laid_spots().size
+  live total = @laid + game.current.floor.empty_spots().size
+
+  <header class="progress">
+    <h2>{game.room.title}</h2>
+    <p><span>"{game.fish} to {game.bird}"</span> <span>{phrases.progress(game.current)}</span></p>
+    <progress aria-label="Tiles laid" value={@laid} max={@total}></progress>
+  </header>
+}
+
+view Recut() {
+  <div class="recut" role="group" aria-label="Cut a new floor">
+    "Cut a new floor"
+    for extent in Extent.all {
+      <button type="button" class="small" on.click={game.cut_new_floor(extent)}>
+        {extent.title}
+      </button>
+    }
+  </div>
+}
+
+view Tools() {
+  <div class="tools">
+    <button
+      type="button"
+      disabled={game.is_finished}
+      on.click={
+        game.ask_for_hint()
+        keys.focus_floor()
+      }
+    >
+      <Icon name={icons.lightbulb}/>
+      "Hint"
+    </button>
+    <button type="button" class="ghost" disabled={not game.can_undo} on.click={game.step_back()}>
+      <Icon name={icons.undo_2}/>
+      "Undo"
+    </button>
+    <button
+      type="button"
+      class="ghost icon"
+      aria-label="Redo"
+      data-tip="Redo"
+      disabled={not game.can_redo}
+      on.click={game.step_forward()}
+    >
+      <Icon name={icons.redo_2}/>
+    </button>
+    <button
+      type="button"
+      class="ghost"
+      disabled={game.current.laid_spots().is_empty()}
+      on.click={game.start_over()}
+    >
+      <Icon name={icons.eraser}/>
+      "Start over"
+    </button>
+  </div>
+}
+
+view Footnote() {
+  <footer class="footnote">
+    <label>
+      <input
+        type="checkbox"
+        role="switch"
+        checked={saves.shows_words}
+        on.change={saves.show_words(checked)}
+      />
+      "Show the words that fit"
+    </label>
+    <p>
+      "Every tile must be one letter from each tile that it borders. No word may appear more than twice."
+    </p>
+  </footer>
+}
