@@ -11,6 +11,8 @@ test "the words that fit are offered, and a click lays one and moves on" {
   tab.click(css("[role=option]", text: "DUSK"))
   expect tab.texts(css("#tile-1-2 .word")) == ["DUSK"]
   expect tab.texts(css(".progress span")) == ["BASS to DUCK", "1 of 6 laid"]
+  expect tab.attribute(css("progress"), "value") == "1"
+  expect tab.attribute(css("progress"), "max") == "6"
   expect selected(tab) == "tile-1-1"
 }
 
@@ -54,10 +56,12 @@ test "a third use is refused, and a tile that needs one is used up and not impos
 
 test "an impossible tile is selected, says why, and offers to lift its neighbor" {
   tab = open_tab("/")
+  lay(tab, 2, 1, "bask")
   lay(tab, 0, 0, "pass")
   expect tab.texts(css("#tile-0-1 .bed")) == ["impossible"]
   expect selected(tab) == "tile-0-1"
   expect tab.texts(css(".clue")) == ["No listed word is one letter from PASS and DUCK."]
+  expect tab.texts(css(".bench .row button")) == ["Lift PASS"]
   tab.click("Lift PASS")
   expect tab.texts(css("#tile-0-1 .bed")) == ["13 words fit"]
 }
@@ -141,4 +145,25 @@ test "tapping a word doesn't bring up a phone's keyboard" {
   tab.visit("/")
   tab.tap(css("[role=option]"))
   expect tab.is_visible("1 of 6 laid") and not tab.is_focused("Word")
+}
+
+test "the field keeps only four letters, whatever is typed or pasted" {
+  tab = open_tab("/")
+  tab.type("Word", "bask")
+  tab.type("Word", "BASKET 7")
+  expect tab.value("Word") == "BASK"
+  tab.type("Word", "")
+  tab.paste("Word", "é1!")
+  expect tab.value("Word") == "" and tab.is_disabled("Lay")
+}
+
+// BASK is a quarter of the way from BASS to DUCK, and BUSK is half.
+test "the offered words and the portrait show their own creatures" {
+  tab = open_tab("/")
+  expect tab.attribute(css("[role=option] .ground"), "fill") == "#1d6590ff"
+  lay(tab, 2, 1, "bask")
+  tab.click(tile(2, 1))
+  expect tab.attribute(css(".portrait .ground"), "fill") == "#1d6590ff"
+  tab.click(tile(2, 2))
+  expect tab.attribute(css(".portrait .ground"), "fill") == "#58b0b0ff"
 }

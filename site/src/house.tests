@@ -15,6 +15,8 @@ test "each room keeps its own work, and its card shows it" {
   expect tab.texts(css("#room-doorstep small")) == ["BASS to DUCK", "1 of 6 laid"]
   expect tab.texts(css("#room-great_hall small")) == ["FISH to FOWL", "0 of 26 laid"]
   expect tab.count(css("#room-doorstep .picture")) == 4
+  fish_corner = css("#room-doorstep .miniature > :nth-child(7) .ground")
+  expect tab.attribute(fish_corner, "fill") == "#143a66ff"
   tab.click(css("#room-doorstep"))
   expect shown(tab) == doorstep
 }

@@ -1,5 +1,5 @@
 import test_tabs { css, open_tab, wait }
-import ./helpers { enter, lay, shown }
+import ./helpers { enter, lay, shown, tile }
 
 with test_tabs
 
@@ -12,6 +12,15 @@ test "a reload comes back to the same room and the same tiles" {
   before = shown(tab)
   tab.reload()
   expect shown(tab) == before and tab.is_visible("1 of 8 laid")
+}
+
+test "lifting a word and starting over are saved too" {
+  tab = open_tab("/")
+  lay(tab, 2, 1, "bask")
+  tab.click(tile(2, 1))
+  tab.click(each("Lift", "Start over"))
+  tab.reload()
+  expect tab.is_visible("0 of 6 laid")
 }
 
 test "two tabs share a floor, and neither can undo the other's work" {
