@@ -25,7 +25,7 @@ The brief leaves these open, and this is what was decided.
 
 ## What's proved
 These hold for every floor and every move, in the code that the page runs.
-- Rules 1 and 2 are always true of a floor. A word is accepted exactly when it keeps them, a refused one changes nothing, and a move changes no other tile.
+- Rules 1 and 2 are always true of a floor. A word is accepted exactly when it keeps them, a refused one changes nothing, and laying or lifting one changes no other tile.
 - Every puzzle holds a completed arrangement from a fish to a bird, and its fixed tiles always have that arrangement's words.
 - A tile is found impossible exactly when no listed word fits its filled neighbors. The words found for a tile are exactly those that the floor would accept.
 - While the tiles that are down belong to some finished floor, no tile is found impossible, and the rules allow each of that floor's other words.

@@ -143,7 +143,6 @@ pub fn Floor.keeping(self, kept: [Spot]) -> Floor {
 
   var remaining = self
   for spot, _ in @tiles {
-    invariant remaining.shape == @shape
     invariant every other: Spot {
       remaining.tiles.get(other)
         == if kept.has(other) or _rest.has(other) { @tiles.get(other) } else { none }
