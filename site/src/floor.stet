@@ -75,10 +75,21 @@ pub fn Floor.is_complete(self) -> Bool {
 
 // Whether another floor of the same shape has all of this one's words in the same places.
 pub fn Floor.is_part_of(self, other: Floor) -> Bool {
+  claim result
+    == (@shape == other.shape and every spot: Spot {
+      not @tiles.has(spot) or @tiles.get(spot) == other.tiles.get(spot)
+    })
+
   @shape == other.shape and @tiles.all((spot, word) => other.tiles.get(spot) == word)
 }
 
-pub fn Floor.empty_spots(self) -> List<Spot> { @shape.spots().filter(spot => not @tiles.has(spot)) }
+pub fn Floor.empty_spots(self) -> List<Spot> {
+  claim every spot: Spot {
+    result.has(spot) == (@shape.has(spot) and not @tiles.has(spot))
+  }
+
+  @shape.spots().filter(spot => not @tiles.has(spot))
+}
 
 // The words on the tiles that border a spot, in reading order.
 pub fn Floor.neighbors(self, spot: Spot) -> List<Text> {
@@ -170,6 +181,12 @@ pub fn Floor.outlook(self, spot: Spot) -> Outlook {
     every word: Text {
       @allows(spot, word) == (result is :open(offered) and offered.has(word))
     }
+  }
+
+  // A tile that's open has a word to offer. One that's used up names all the words that fit.
+  claim if result is :open(offered) { not offered.is_empty() }
+  claim if result is :used_up(named) {
+    every word: Text { named.has(word) == (is_listed(word) and @fits(spot, word)) }
   }
 
   fitting = @fitting_words(spot)

@@ -50,3 +50,12 @@ test "rows that are ragged, too few or against the rules aren't read" {
   expect Floor.read(["BASS DUCK", ". ."]) is none
   expect Floor.read([". . . . . . .", ". . . . . . ."]) is none
 }
+
+test "a floor is part of another that has its shape and all of its words" {
+  whole = floor_of(["BASS PASS", "MASS LASS"])
+  expect whole.is_part_of(whole) and floor_of([". .", ". ."]).is_part_of(whole)
+  expect floor_of(["BASS .", ". LASS"]).is_part_of(whole)
+  expect not whole.is_part_of(floor_of(["BASS .", ". LASS"]))
+  expect not floor_of(["BASS .", ". MASS"]).is_part_of(whole)
+  expect not floor_of(["BASS . .", ". . ."]).is_part_of(whole)
+}

@@ -45,6 +45,14 @@ pub fn hint(puzzle: Puzzle, scale: Scale, wanted: Spot, last_goal: Floor) -> Hin
 }
 
 fn can_reach(position: Floor, goal: Floor) -> Bool {
+  // The goal has a word on every tile, and wherever the position has one, it's the same.
+  claim result
+    == (position.shape == goal.shape and every spot: Spot {
+      if position.shape.has(spot) {
+        goal.tiles.get(spot) is some(word) and (position.tiles.get(spot) else word) == word
+      }
+    })
+
   goal.is_complete() and position.is_part_of(goal)
 }
 

@@ -7,6 +7,16 @@ pub fn fish_spot(shape: Shape) -> Spot { Spot { row: shape.rows - 1, column: 0 }
 pub fn bird_spot(shape: Shape) -> Spot { Spot { row: 0, column: shape.columns - 1 } }
 
 fn runs_from_fish_to_bird(arrangement: Floor) -> Bool {
+  spec has_fish = any spot, word in arrangement.tiles {
+    spot.row + 1 == arrangement.shape.rows and spot.column == 0 and words.fishes.has(word)
+  }
+
+  spec has_bird = any spot, word in arrangement.tiles {
+    spot.row == 0 and spot.column + 1 == arrangement.shape.columns and words.birds.has(word)
+  }
+
+  claim result == (has_fish and has_bird)
+
   fish = arrangement.tiles.get(fish_spot(arrangement.shape)) else return false
   bird = arrangement.tiles.get(bird_spot(arrangement.shape)) else return false
   words.fishes.has(fish) and words.birds.has(bird)
@@ -29,6 +39,16 @@ pub fn Puzzle.cut(arrangement: Floor, kept: [Spot]) -> Puzzle? {
   claim (result is not none) == (arrangement.is_complete() and runs_from_fish_to_bird(arrangement))
   claim if result is some(puzzle) { identical(puzzle.answer, arrangement) and puzzle.is_fresh() }
 
+  // It fixes the tiles in `kept` and the two ends, and no others.
+  claim if result is some(puzzle) {
+    every spot: Spot {
+      puzzle.fixed.has(spot)
+        == (kept.has(spot)
+          or spot == fish_spot(arrangement.shape)
+          or spot == bird_spot(arrangement.shape))
+    }
+  }
+
   if not arrangement.is_complete() or not runs_from_fish_to_bird(arrangement) { return none }
   var fixed: List<Spot> = [fish_spot(arrangement.shape), bird_spot(arrangement.shape)]
   fixed.extend(kept)
@@ -39,8 +59,17 @@ pub spec fn Puzzle.is_fresh(self) -> Bool {
   every spot, _ in @floor.tiles { @fixed.has(spot) }
 }
 
-pub fn Puzzle.fish(self) -> Text { @answer_at(fish_spot(@answer.shape)) }
-pub fn Puzzle.bird(self) -> Text { @answer_at(bird_spot(@answer.shape)) }
+pub fn Puzzle.fish(self) -> Text {
+  claim words.fishes.has(result) and @floor.tiles.get(fish_spot(@floor.shape)) == result
+
+  @answer_at(fish_spot(@answer.shape))
+}
+
+pub fn Puzzle.bird(self) -> Text {
+  claim words.birds.has(result) and @floor.tiles.get(bird_spot(@floor.shape)) == result
+
+  @answer_at(bird_spot(@answer.shape))
+}
 
 fn Puzzle.answer_at(self, spot: Spot) -> Text {
   @answer.tiles.get(spot) else panic("the arrangement is complete")
@@ -48,6 +77,10 @@ fn Puzzle.answer_at(self, spot: Spot) -> Text {
 
 // The tiles that the player has filled, in reading order.
 pub fn Puzzle.laid_spots(self) -> List<Spot> {
+  claim every spot: Spot {
+    result.has(spot) == (@floor.tiles.has(spot) and not @fixed.has(spot))
+  }
+
   @floor.shape.spots().filter(spot => @floor.tiles.has(spot) and not @fixed.has(spot))
 }
 
@@ -97,6 +130,11 @@ pub fn Puzzle.start_over(edit self) {
 
 // Lays the words of a position that was saved, unless it belongs to some other puzzle.
 pub fn Puzzle.resume(edit self, position: Floor) {
+  spec belongs = position.shape == old @floor.shape
+    and every spot in old @fixed { position.tiles.get(spot) == old @floor.tiles.get(spot) }
+  claim identical(@floor, if belongs { position } else { old @floor })
+  claim identical(self, Puzzle { ..old self, floor: @floor })
+
   if position.shape != @answer.shape { return }
   if @fixed.all(spot => position.tiles.get(spot) == @answer.tiles.get(spot)) { @floor = position }
 }

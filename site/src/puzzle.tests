@@ -1,4 +1,4 @@
-import ./floor { at }
+import ./floor { at, floor_of }
 
 pub fn puzzle_of(plan: List<Text>) -> Puzzle { Puzzle.read(plan) else panic("it breaks the rules") }
 
@@ -40,4 +40,16 @@ test "the next tile is a stuck one, or else the nearest with the fewest words" {
   expect puzzle.next_spot(at(0, 2)) == at(1, 2)
   puzzle.lay(at(0, 0), "WREN")
   expect puzzle.next_spot(at(2, 2)) == at(0, 1)
+}
+
+test "a saved position is resumed, unless its shape or a fixed tile is different" {
+  var puzzle = doorstep()
+  saved = floor_of([". LUCK DUCK", "PASS . .", "BASS . BUSK"])
+  puzzle.resume(saved)
+  expect puzzle.floor == saved and puzzle.laid_spots() == [at(0, 1), at(1, 0)]
+
+  puzzle.resume(floor_of([". . DUCK", ". . .", "BASS . BUSY"]))
+  puzzle.resume(floor_of([". . DUCK", ". . .", "BASS . ."]))
+  puzzle.resume(floor_of([". . DUCK .", ". . . .", "BASS . BUSK ."]))
+  expect puzzle.floor == saved
 }

@@ -17,7 +17,11 @@ pub const birds: List<Text> = [
   "ROOK", "SWAN", "TEAL", "TERN",
 ]
 
-pub fn is_listed(word: Str) -> Bool { listed.has(word) }
+pub fn is_listed(word: Str) -> Bool {
+  claim result == any entry in listed { entry == word }
+
+  listed.has(word)
+}
 
 // Counts the positions where two words differ, up to the end of the shorter one.
 pub fn differences(a: Str, b: Str) -> Int {
