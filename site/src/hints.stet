@@ -19,8 +19,15 @@ pub type Advice =
 // stops that one from contradicting this.
 pub data Hint { advice: Advice, goal: Floor }
 
-// Gives a word for `wanted`, which is an empty tile, if the floor can still be finished.
-pub fn hint(puzzle: Puzzle, scale: Scale, wanted: Spot, last_goal: Floor) -> Hint {
+// Gives a word for `wanted`, which is an empty tile, if the floor can still be finished. Only a
+// test passes `max_guesses`, since a real floor very seldom makes the search give up.
+pub fn hint(
+  puzzle: Puzzle,
+  scale: Scale,
+  wanted: Spot,
+  last_goal: Floor,
+  max_guesses: Int = guesses_as_it_stands,
+) -> Hint {
   require puzzle.floor.shape.has(wanted) and not puzzle.floor.tiles.has(wanted)
 
   // A word that's suggested belongs to a finished floor, which has every tile that's down so far.
@@ -35,9 +42,19 @@ pub fn hint(puzzle: Puzzle, scale: Scale, wanted: Spot, last_goal: Floor) -> Hin
       and puzzle.answer.tiles.get(spot) != word
   }
 
+  // When one lift is said to be enough, a finished floor has every other tile that's down.
+  claim if result.advice is :lift(spot, _, _, true) {
+    can_reach_without(puzzle.floor, spot, result.goal)
+  }
+
+  // Someone who keeps to the last hint's goal is given a word of it, and is never told to lift.
+  claim if can_reach(puzzle.floor, last_goal) {
+    result.advice is :lay(_, _) and result.goal == last_goal
+  }
+
   if can_reach(puzzle.floor, last_goal) { return word_from(last_goal, wanted) }
   if can_reach(puzzle.floor, puzzle.answer) { return word_from(puzzle.answer, wanted) }
-  match solve(puzzle.floor, scale, 0, guesses_as_it_stands) {
+  match solve(puzzle.floor, scale, 0, max_guesses) {
     :found(goal) => word_from(goal, wanted)
     :dead_end => tile_to_lift(puzzle, scale, true)
     :gave_up => tile_to_lift(puzzle, scale, false)
@@ -56,6 +73,12 @@ fn can_reach(position: Floor, goal: Floor) -> Bool {
   goal.is_complete() and position.is_part_of(goal)
 }
 
+spec fn can_reach_without(position: Floor, lifted: Spot, goal: Floor) -> Bool {
+  goal.is_complete()
+    and goal.shape == position.shape
+    and every spot, word in position.tiles { spot == lifted or goal.tiles.get(spot) == word }
+}
+
 fn word_from(goal: Floor, spot: Spot) -> Hint {
   Hint { advice: :lay(spot, goal.tiles.get(spot) else panic("the goal is complete")), goal }
 }
@@ -65,6 +88,9 @@ fn tile_to_lift(puzzle: Puzzle, scale: Scale, is_hopeless: Bool) -> Hint {
   claim result.advice is :lift(spot, word, _, _)
     and puzzle.floor.tiles.get(spot) == word
     and puzzle.answer.tiles.get(spot) != word
+  claim if result.advice is :lift(spot, _, _, true) {
+    can_reach_without(puzzle.floor, spot, result.goal)
+  }
 
   strays = puzzle.laid_spots()
     .filter(spot => puzzle.floor.tiles.get(spot) != puzzle.answer.tiles.get(spot))
@@ -81,6 +107,8 @@ fn tile_to_lift(puzzle: Puzzle, scale: Scale, is_hopeless: Bool) -> Hint {
 }
 
 fn way_without(puzzle: Puzzle, scale: Scale, spot: Spot) -> Floor? {
+  claim if result is some(goal) { can_reach_without(puzzle.floor, spot, goal) }
+
   var position = puzzle.floor
   position.lift(spot)
   if position.is_part_of(puzzle.answer) { return puzzle.answer }

@@ -24,6 +24,22 @@ test "a hint says whether one lift is enough" {
   expect advice_for(puzzle, at(0, 1)) == :lift(at(0, 0), "WREN", true, false)
 }
 
+// With no guesses allowed, the search gives up on this floor, which can in fact be finished.
+test "a search that gives up doesn't call the floor hopeless" {
+  var puzzle = Room.pantry.puzzle()
+  puzzle.lay(at(0, 0), "YARD")
+  expect advice_for(puzzle, at(1, 0)) == :lay(at(1, 0), "CARD")
+  hurried = hint(puzzle, Scale("CARP", "HAWK"), at(1, 0), puzzle.answer, max_guesses: 0)
+  expect hurried.advice == :lift(at(0, 0), "YARD", false, true)
+}
+
+test "the tile to lift is the one that's in the way, and not just the first that strays" {
+  var puzzle = Room.pantry.puzzle()
+  puzzle.lay(at(0, 0), "YARD")
+  puzzle.lay(at(2, 3), "WREN")
+  expect advice_for(puzzle, at(1, 0)) == :lift(at(2, 3), "WREN", true, true)
+}
+
 test "following the hints finishes any floor, whatever was laid before" {
   set_time_limit(120s)
   var puzzle = each(Room.all).puzzle(), rng = random.new(each(1, 2, 3))
