@@ -20,6 +20,10 @@ const min_steps_apart = 4
 const max_guesses = 120
 
 pub fn new_puzzle(extent: Extent, seed: Int) -> Puzzle {
+  claim result.is_fresh()
+    and result.floor.shape == Shape { rows: extent.side, columns: extent.side }
+  claim has_distant_ends(result.answer)
+
   var rng = random.new(seed)
   shape = Shape { rows: extent.side, columns: extent.side }
   loop {
@@ -29,7 +33,18 @@ pub fn new_puzzle(extent: Extent, seed: Int) -> Puzzle {
   }
 }
 
+// From four steps apart, no creature differs from its neighbor by more than a quarter of the way.
+spec fn has_distant_ends(arrangement: Floor) -> Bool {
+  fish = arrangement.tiles.get(fish_spot(arrangement.shape)) else return false
+  bird = arrangement.tiles.get(bird_spot(arrangement.shape)) else return false
+  Scale(fish, bird).place(bird) is some(place) and place.from_fish >= 4
+}
+
 fn try_arrangement(shape: Shape, edit rng: Rng) -> Floor? {
+  claim if result is some(arrangement) {
+    arrangement.shape == shape and has_distant_ends(arrangement)
+  }
+
   (fish, bird) = (try rng.choice(words.fishes), try rng.choice(words.birds))
   scale = Scale(fish, bird)
   if (try scale.place(bird)).from_fish < min_steps_apart { return none }

@@ -1,3 +1,5 @@
+import ./rooms { expect_gradual }
+
 test "a new puzzle has its size, its few fixed tiles, and somewhere to start" {
   set_time_limit(120s)
   (extent, tiles, fixed) =
@@ -13,4 +15,18 @@ test "a new puzzle has its size, its few fixed tiles, and somewhere to start" {
 
 test "different seeds give different floors" {
   expect Set.of(List.filled_by(10, seed => new_puzzle(:small, seed).plan())).size == 10
+}
+
+test "a new floor changes gradually, from all fish to all bird" {
+  set_time_limit(120s)
+  expect_gradual(new_puzzle(each(Extent.all), each(0..15)), 4, 25)
+}
+
+test "a new floor's fixed tiles are spread over it" {
+  extent = each(Extent.all)
+  shape = Shape { rows: extent.side, columns: extent.side }
+  var rng = random.new(each(0..15))
+  fixed = spread_out(shape, extent.extra_fixed, edit rng) + [fish_spot(shape), bird_spot(shape)]
+  expect fixed.all(spot => not fixed.any(other => spot.touches(other)))
+  expect shape.spots().all(spot => fixed.any(other => spot.steps_to(other) <= 2))
 }

@@ -48,6 +48,10 @@ pub fn Place.percent_bird(self) -> Int {
   claim if @from_fish == 0 { result == 0 } else if @from_bird == 0 { result == 100 }
   claim if @from_fish < @from_bird { result < 50 } else if @from_fish > 0 { result >= 50 }
 
+  // It's the share of the way that lies behind the word, rounded down.
+  spec way = @from_fish + @from_bird
+  claim if way > 0 { result * way <= 100 * @from_fish < (result + 1) * way }
+
   if @from_fish == 0 { return 0 }
   Int(i128(@from_fish) * 100 / (@from_fish + @from_bird))
 }

@@ -1,12 +1,14 @@
-test "a word is linked to just the words that are one letter from it" (pick: u16) {
-  word = words.listed[pick % words.listed.size]
-  linked = links[index_of(word)].map(index => words.listed[index])
-  expect linked.sorted() == words.listed.filter(other => words.are_one_apart(word, other))
+test "a word is linked to just the words that are one letter from it" {
+  set_time_limit(120s)
+  for word in words.listed {
+    linked = links[index_of(word)].map(index => words.listed[index])
+    expect linked.sorted() == words.listed.filter(other => words.are_one_apart(word, other))
+  }
 }
 
 // Only the true distances are 0 at the start, and otherwise one more than the nearest link's.
 test "each distance is that of the shortest ladder" {
-  start = each("FISH", "FOWL", "ECHO")
+  start = each(words.fishes + words.birds + ["ECHO"])
   steps = steps_from(start)
   for index, word in words.listed {
     nearest = links[index].filter_map(next => steps[next]).min()
@@ -28,4 +30,25 @@ expect Place { from_fish: 4, from_bird: 1 }.percent_bird() == 80
 test "a ladder joins every fish to every bird" {
   scale = Scale("FISH", "FOWL")
   expect (words.fishes + words.birds).all(word => scale.place(word) is not none)
+}
+
+// This tries every pair of ends that a floor may have, and every two words that may be neighbors.
+test "between ends four steps apart, one letter changes a creature by at most a quarter" {
+  set_time_limit(120s)
+  var largest = 0
+  for fish in words.fishes {
+    for bird in words.birds {
+      scale = Scale(fish, bird)
+      if (scale.place(bird)?.from_fish else 0) < 4 { continue }
+      percents = List.filled_by(links.size, index => scale.place_at(index)?.percent_bird())
+      for index, linked in links {
+        percent = percents[index] else continue
+        for next in linked {
+          largest = max(largest, (percents[next] else panic("a ladder reaches it")) - percent)
+        }
+      }
+    }
+  }
+
+  expect largest == 25
 }

@@ -60,3 +60,30 @@ test "the search agrees with trying every word" {
 
   expect finishable > 0 and hopeless > 0
 }
+
+// The order in which the search tries some words on one tile of an otherwise empty 3 by 3 floor.
+fn guesses(tile: Int, candidates: List<Text>, seed: Int, elsewhere: Str = "ECHO") -> List<Text> {
+  var search = Search(Shape { rows: 3, columns: 3 }, Scale("BASS", "DUCK"), seed, 0)
+  var options: Options = List.filled(9, [index_of("ECHO")])
+  options[(tile + 1) % 9] = [index_of(elsewhere)]
+  options[tile] = candidates.map(word => index_of(word))
+  search.best_first(options, tile).map(index => words.listed[index])
+}
+
+// These words are 0, 25, 50, 75 and 100 percent bird, which is further apart than chance can
+// bridge.
+test "the search first tries the creature that suits a tile's place between the corners" (
+  seed: Int,
+) {
+  ladder: List<Text> = ["BASS", "BASK", "BUSK", "DUSK", "DUCK"]
+  expect guesses(6, ladder, seed) == ladder and guesses(2, ladder, seed) == ladder.reversed()
+  expect List.filled_by(9, tile => guesses(tile, ladder, seed)[0]).join(" ")
+    == "BUSK DUSK DUCK BASK BUSK DUSK BASS BASK BUSK"
+}
+
+// BACK and BUSK are both half bird, so chance alone would put each first about 50 times.
+test "the search seldom tries a word that's already down before an equally good one" {
+  seeds = List.filled_by(100, seed => seed)
+  expect seeds.count(seed => guesses(4, ["BACK", "BUSK"], seed, elsewhere: "BACK")[0] == "BACK")
+    < 15
+}
