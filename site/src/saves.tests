@@ -1,5 +1,5 @@
 import test_tabs { css, open_tab, wait }
-import ./helpers { enter, lay, shown, tile }
+import ./helpers { enter, lay, selected, shown, tile }
 
 with test_tabs
 
@@ -43,7 +43,38 @@ test "two tabs in different rooms leave each other alone" {
   expect shown(second) == shown(first)
 }
 
+test "a tab follows when another cuts a new floor in the courtyard, and can play on it" {
+  set_time_limit(120s)
+  (first, second) = (open_tab("/"), open_tab("/"))
+  enter(first, "courtyard")
+  enter(second, "courtyard")
+  lay(first, 3, 1, "sham")
+  wait(1s)
+  second.click(each("Small", "Large"))
+  cut = shown(second)
+  wait(1s)
+  expect shown(first) == cut and not first.is_visible("SHAD to TEAL")
+  expect first.is_disabled("Undo") and selected(first) == selected(second)
+
+  first.click("Hint")
+  first.press("enter")
+  wait(1s)
+  expect shown(first) != cut and shown(second) == shown(first)
+}
+
+test "a tab follows a new plan, even if the same words are down" {
+  tab = open_tab("/")
+  enter(tab, "courtyard")
+  lay(tab, 3, 1, "sham")
+  plan =
+    `["SEAT sear tear TEAL", "scat SCAR sear seal", "scad scam seam SEAS", "SHAD SHAM spam spas"]`
+  tab.store(:local, "fish-to-fowl", `{"courtyard_plan": ` + plan + "}")
+  wait(1s)
+  expect tab.texts(css(".tile.fixed .word")) == ["SEAT", "TEAL", "SCAR", "SEAS", "SHAD", "SHAM"]
+}
+
 test "a saved floor that breaks a rule is dropped, and the other rooms are kept" {
+  set_time_limit(120s)
   damaged = each(
     `[". . DUCK", ". . .", "BASS WREN BUSK"]`,
     `[". . DUCK", ". . .", "PASS . BUSK"]`,
@@ -64,10 +95,47 @@ test "a saved floor that breaks a rule is dropped, and the other rooms are kept"
   expect tab.is_visible("1 of 8 laid")
 }
 
+test "a damaged plan gives way to the courtyard's first floor, and the other rooms are kept" {
+  set_time_limit(120s)
+  damaged = each(
+    `["back buck DUCK", "bask wren dusk", "BASS bask busk"]`,
+    `["back buck DUCK", "bask . dusk", "BASS bask busk"]`,
+    `["back buck LUCK", "bask busk buck", "BASS bask busk"]`,
+    `["back buck DUCK", "bask", "BASS bask busk"]`,
+    `[]`,
+  )
+
+  floors = `{"courtyard": [". . DUCK", ". . .", "BASS BASK ."], "doorstep": [". . DUCK", ". . .", "BASS BASK BUSK"]}`
+  tab = open_tab("/")
+  tab.store(
+    :local,
+    "fish-to-fowl",
+    `{"last_room": "courtyard", "floors": ` + floors + `, "courtyard_plan": ` + damaged + "}",
+  )
+  tab.reload()
+  expect tab.texts(css(".progress h2")) == ["The Courtyard"]
+  expect tab.texts(css(".tile .word")) == ["SEAT", "TEAL", "SCAR", "SEAS", "SHAD"]
+  enter(tab, "doorstep")
+  expect tab.is_visible("1 of 6 laid")
+}
+
+test "a save that can't be read, or names no room, opens at the Doorstep and is saved over" {
+  tab = open_tab("/")
+  tab.store(:local, "fish-to-fowl", each(`{"floors": {"doors`, `{"last_room": "attic"}`))
+  tab.reload()
+  expect tab.is_visible("BASS to DUCK") and tab.is_visible("0 of 6 laid")
+  lay(tab, 2, 1, "bask")
+  tab.reload()
+  expect tab.is_visible("1 of 6 laid")
+}
+
 test "play goes on when nothing can be saved" {
   tab = open_tab("/")
   tab.set_storage_full(true)
   lay(tab, 2, 1, "bask")
   lay(tab, 1, 2, "dusk")
+  expect tab.is_visible("2 of 6 laid")
+  enter(tab, "pantry")
+  enter(tab, "doorstep")
   expect tab.is_visible("2 of 6 laid")
 }
