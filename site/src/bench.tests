@@ -1,5 +1,5 @@
-import test_tabs { css, open_blank_tab, open_tab, wait }
-import ./helpers { lay, offered, selected, shown, tile }
+import test_tabs { BrowserTab, css, open_blank_tab, open_tab, wait }
+import ./helpers { enter, lay, offered, selected, shown, tile }
 
 with test_tabs
 
@@ -97,6 +97,12 @@ test "a tile with no neighbors takes any word, even one that stays an egg" {
   expect tab.count(css("#tile-0-0 .egg")) == 1
 }
 
+fn hinted(tab: BrowserTab, row: Int, column: Int) -> Text {
+  tab.click(tile(row, column))
+  tab.click("Hint")
+  tab.value("Word")
+}
+
 test "a hint types a word for the player to lay" {
   tab = open_tab("/")
   tab.click(tile(0, 0))
@@ -117,6 +123,27 @@ test "a hint finds the tile that's in the way, before any tile is impossible" {
   expect tab.texts(css(".tip"))
     == ["The floor can't be finished as it stands. Lift MASS, and there is a way."]
   expect selected(tab) == "tile-1-0"
+}
+
+// The Pantry's arrangement has WARP on this tile, which doesn't fit under YARD.
+test "a hint keeps to the floor that the last one led toward" {
+  tab = open_tab("/")
+  enter(tab, "pantry")
+  expect hinted(tab, 1, 0) == "WARP"
+  lay(tab, 0, 0, "yard")
+  expect hinted(tab, 1, 0) == "CARD"
+  tab.click("Undo")
+  expect tab.is_visible("0 of 8 laid")
+  expect hinted(tab, 1, 0) == "CARD" and hinted(tab, 0, 0) == "YARD"
+
+  // Another room's hints owe nothing to that one.
+  enter(tab, "doorstep")
+  expect hinted(tab, 0, 0) == "BACK"
+}
+
+test "a hint that's asked for on a filled tile is for the next empty one" {
+  tab = open_tab("/")
+  expect hinted(tab, 0, 2) == "DUSK" and selected(tab) == "tile-1-2"
 }
 
 test "the words that fit can be hidden, which is remembered, and typing still works" {
