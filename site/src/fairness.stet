@@ -29,7 +29,7 @@ proof fn uses_no_more(part: Map<Spot, Text>, whole: Map<Spot, Text>, word: Text)
   }
 }
 
-spec fn without(tiles: Map<Spot, Text>, spot: Spot) -> Map<Spot, Text> {
+pub spec fn without(tiles: Map<Spot, Text>, spot: Spot) -> Map<Spot, Text> {
   var rest = tiles
   _ = rest.swap_remove(spot)
   rest

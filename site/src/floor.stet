@@ -37,6 +37,7 @@ pub fn Shape.step(self, from: Spot, down: Int, across: Int) -> Spot? {
 // Lists the spots in reading order.
 pub fn Shape.spots(self) -> List<Spot> {
   claim every spot: Spot { result.has(spot) == @has(spot) }
+  claim every later, spot in result { not result[..later].has(spot) }
 
   var spots = List<Spot>()
   for row in 0..@rows {

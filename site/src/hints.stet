@@ -1,9 +1,9 @@
 // Advice for someone who's stuck. It builds on the tiles that they've laid, whether or not those
 // are the arrangement's.
 import ./floor { Floor, Spot }
-import ./ladder { Scale }
+import ./ladder { Scale, has_every_link }
 import ./puzzle { Puzzle }
-import ./solver { solve }
+import ./solver { is_dead_end, solve }
 
 // These keep a hint to a fraction of a second on the largest floor.
 const guesses_as_it_stands = 1500
@@ -41,6 +41,9 @@ pub fn hint(
       and puzzle.floor.tiles.get(spot) == word
       and puzzle.answer.tiles.get(spot) != word
   }
+
+  // Nobody is told that a floor can't be finished while any finished floor has all of its tiles.
+  claim if result.advice is :lift(_, _, true, _) and has_every_link() { is_dead_end(puzzle.floor) }
 
   // When one lift is said to be enough, a finished floor has every other tile that's down.
   claim if result.advice is :lift(spot, _, _, true) {
@@ -85,7 +88,8 @@ fn word_from(goal: Floor, spot: Spot) -> Hint {
 
 // Lifting every tile that strays from the arrangement always works, so one of them is to blame.
 fn tile_to_lift(puzzle: Puzzle, scale: Scale, is_hopeless: Bool) -> Hint {
-  claim result.advice is :lift(spot, word, _, _)
+  claim result.advice is :lift(spot, word, is_said_hopeless, _)
+    and is_said_hopeless == is_hopeless
     and puzzle.floor.tiles.get(spot) == word
     and puzzle.answer.tiles.get(spot) != word
   claim if result.advice is :lift(spot, _, _, true) {

@@ -4,6 +4,16 @@ import ./words
 // For the position of each word in the list, the positions of the words one letter from it.
 pub const links: List<List<Int>> = find_links()
 
+// No link is missing. A proof can't see into so large a constant, so claims take this as a premise,
+// and ladder.tests checks it for every word.
+pub spec fn has_every_link() -> Bool {
+  links.size == words.listed.size and every index, word in words.listed {
+    every next, other in words.listed {
+      if words.are_one_apart(word, other) { links[index].has(next) }
+    }
+  }
+}
+
 // Words are one letter apart when they're the same with one letter blanked, as in "_ISH".
 fn find_links() -> List<List<Int>> {
   var families = Map<Text, List<Int>>()

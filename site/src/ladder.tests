@@ -6,6 +6,13 @@ test "a word is linked to just the words that are one letter from it" {
   }
 }
 
+test "no link is missing, as the proof of a dead end supposes" {
+  set_time_limit(120s)
+  set_max_claim_steps(1_000_000_000)
+  claim has_every_link()
+  expect links.size == words.listed.size
+}
+
 // Only the true distances are 0 at the start, and otherwise one more than the nearest link's.
 test "each distance is that of the shortest ladder" {
   start = each(words.fishes + words.birds + ["ECHO"])
