@@ -103,7 +103,7 @@ fn Search.fill(edit self, options: Options) -> Options? {
   tile = open.min_by(tile => options[tile].size) else return options
   ranked = @best_first(options, tile)
   for at, word in ranked {
-    invariant @neighbors == old @neighbors and @guesses_left <= old @guesses_left
+    // No way has any of the words that were tried.
     invariant @guesses_left < 0 or every way: List<Int> {
       if is_way(way, @neighbors) and admits(options, way) { not ranked[..at].has(way[tile]) }
     }
@@ -169,10 +169,6 @@ fn strike_unlinked(edit options: Options, tile: Int, neighbors: [Int]) -> List<I
   is_linked = linked_to(options[tile])
   var narrowed = List<Int>()
   for other in neighbors {
-    invariant every way: List<Int> {
-      if are_linked(way, tile, neighbors) and admits(old options, way) { admits(options, way) }
-    }
-
     before = options[other].size
     options[other].retain(word => is_linked[word])
     if options[other].size < before { narrowed.push(other) }
@@ -186,11 +182,8 @@ fn linked_to(sources: [Int]) -> List<Bool> {
   claim every word in sources { are_marked(links[word], result) }
 
   var is_linked = List.filled(words.listed.size, false)
-  for at, word in sources {
-    invariant every done in sources[..at] { are_marked(links[done], is_linked) }
-
+  for word in sources {
     for step, next in links[word] {
-      invariant every done in sources[..at] { are_marked(links[done], is_linked) }
       invariant are_marked(links[word][..step], is_linked)
 
       is_linked[next] = true
@@ -213,12 +206,9 @@ fn strike_used_up(edit options: Options, tile: Int) -> List<Int> {
   var narrowed = List<Int>(), uses = 0
   for other in 0..options.size {
     invariant options.size == old options.size and 0 <= uses <= max_uses
-    invariant every later in other..options.size { options[later] == (old options)[later] }
     invariant uses <= times_settled((old options)[..other], word)
-    invariant every way: List<Int> {
-      if has_no_triple(way) and admits(old options, way) { admits(options, way) }
-    }
 
+    // A way that has the word here can't also have it on two other tiles.
     prove every way: List<Int> {
       if has_no_triple(way) and admits(old options, way) and way[other] == word {
         options[other] == [word] and uses < max_uses
