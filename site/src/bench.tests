@@ -95,6 +95,8 @@ test "a tile with no neighbors takes any word, even one that stays an egg" {
   expect offered(tab).size == 48 and tab.is_visible("Keep typing to see the other 61.")
   lay(tab, 0, 0, "echo")
   expect tab.count(css("#tile-0-0 .egg")) == 1
+  tab.click(tile(0, 0))
+  expect tab.texts(css(".whereabouts")) == ["No ladder leads here, so it stays an egg."]
 }
 
 fn hinted(tab: BrowserTab, row: Int, column: Int) -> Text {

@@ -1,5 +1,7 @@
+import random
 import test_tabs { BrowserTab, css, open_tab }
-import ./helpers { enter, shown, tile }
+import ./helpers { enter, lay, shown, tile }
+import ./words
 
 with test_tabs
 
@@ -60,4 +62,61 @@ test "a new floor in the courtyard is drawn from its own ends, and so is the one
   tab.click("Undo")
   expect tab.is_visible("SHAD to TEAL")
   expect ground(tab, "#tile-3-0") == all_fish and ground(tab, "#tile-0-3") == all_bird
+}
+
+// The words beside a tile of the Pantry, which is four wide. `tiles` has "" where there's none.
+fn words_beside(tiles: [Text], at: Int) -> List<Text> {
+  [(at >= 4, at - 4), (at < 8, at + 4), (at % 4 > 0, at - 1), (at % 4 < 3, at + 1)].filter_map(
+    side => if side.0 and tiles[side.1] != "" { some(tiles[side.1]) } else { none }
+  )
+}
+
+// What a tile should show, by the rules and with none of the floor's code.
+fn plain_mark(tiles: [Text], at: Int) -> Text {
+  if tiles[at] != "" { return tiles[at] }
+  beside = words_beside(tiles, at)
+  if beside.is_empty() { return "empty" }
+  fitting = words.listed.filter(word => beside.all(other => words.differences(word, other) == 1))
+  if fitting.is_empty() { return "impossible" }
+  match fitting.count(word => tiles.count(laid => laid == word) < 2) {
+    0 => "used up"
+    1 => "1 word fits"
+    count => "{count} words fit"
+  }
+}
+
+test "every tile's mark keeps up as words are laid and lifted, and comes back after a reload" {
+  set_time_limit(120s)
+  tab = open_tab("/")
+  enter(tab, "pantry")
+  start: List<Text> = tab.texts(css(".tile .word, .tile .bed"))
+    .map(mark => if words.is_listed(mark) { mark } else { "" })
+  var tiles = copy start, rng = random.new(3), marks = Set<Text>()
+  for _ in 0..24 {
+    at = rng.below(12)
+    if start[at] != "" { continue }
+    if tiles[at] == "" {
+      beside = words_beside(tiles, at)
+      allowed = words.listed.filter(word => {
+        tiles.count(laid => laid == word) < 2
+          and beside.all(other => words.differences(word, other) == 1)
+      })
+
+      tiles[at] = rng.choice(allowed) else continue
+      lay(tab, at / 4, at % 4, tiles[at])
+    } else {
+      tiles[at] = ""
+      tab.click(tile(at / 4, at % 4))
+      tab.click("Lift")
+    }
+
+    expected = List.filled_by(12, other => plain_mark(tiles, other))
+    expect shown(tab) == expected.join(" | ")
+    for mark in expected { _ = marks.add(mark) }
+  }
+
+  expect marks.has("impossible") and marks.has("1 word fits")
+  before = shown(tab)
+  tab.reload()
+  expect shown(tab) == before
 }

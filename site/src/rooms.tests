@@ -1,4 +1,4 @@
-import ./floor { Spot }
+import ./floor { Floor, Spot }
 import ./ladder { Scale }
 import ./puzzle { bird_spot, fish_spot }
 
@@ -38,4 +38,11 @@ test "every room changes gradually, from all fish to all bird" {
   room = each(Room.all)
   (min_steps, max_change) = if room == :pantry { (3, 34) } else { (4, 25) }
   expect_gradual(room.puzzle(), min_steps, max_change)
+}
+
+test "any part of a room's arrangement is written and read back as it was" (kept: List<Spot>) {
+  for room in Room.all {
+    position = room.puzzle().answer.keeping(kept)
+    expect Floor.read(position.write()) == position
+  }
 }
