@@ -21,22 +21,40 @@ The brief leaves these open, and this is what was decided.
 - A word that would break a rule is refused, with the reason, and is never laid.
 - If some words fit a tile but each is already down twice, it's marked "used up" and not "impossible". The count on an empty tile leaves such words out.
 - A word's distance from an end is the length of the shortest ladder through the list. One that's 1 step from the fish and 3 from the bird is a quarter bird. A word that no ladder reaches, such as ECHO, is drawn as an egg.
+- A floor's ends are at least four steps apart, so a creature differs from its neighbor by at most a quarter of the way. The Pantry is the exception: CARP is three steps from HAWK, so it changes by thirds.
+- A hint says that a floor can't be finished only when that's known. If its search gives up, it says that no way has turned up.
+- A tab follows what another does in the same room, even when that cuts a new floor.
+- A saved floor that's damaged is dropped, and a damaged courtyard plan gives way to the courtyard's first floor. The other rooms keep their work, unless the save as a whole can't be read.
 - The list has 2,232 four-letter words. It was written out for this page and not checked against a dictionary, so it lacks some real ones.
 
 ## What's proved
-These hold for every floor and every move, in the code that the page runs.
-- Rules 1 and 2 are always true of a floor. A word is accepted exactly when it keeps them, a refused one changes nothing, and laying or lifting one changes no other tile.
-- Every puzzle holds a completed arrangement from a fish to a bird, and its fixed tiles always have that arrangement's words.
+These hold for every floor and every move, in the code that the page runs. They're about calls that return, so they don't show that the page never panics or that a search ends.
+
+**Floors**
+- Rules 1 and 2 are always true of a floor. A word is accepted exactly when it keeps them and its tile isn't fixed. A refused one changes nothing, and laying or lifting one changes no other tile.
 - A tile is found impossible exactly when no listed word fits its filled neighbors. The words found for a tile are exactly those that the floor would accept.
 - While the tiles that are down belong to some finished floor, no tile is found impossible, and the rules allow each of that floor's other words.
-- A hinted word belongs to a finished floor that has all of your tiles. Where a search found that floor, this is checked on every call. A hint never says to lift a fixed tile, or one that matches the arrangement.
-- Given a word's two distances, the fish is 0% bird, the bird is 100%, and a word that's nearer the fish is under 50%.
+- The helpers that these claims rest on have claims of their own: "listed", "one letter apart", "neighbor", "finished" and "has all of these tiles" mean what they say.
+
+**Puzzles**
+- Every puzzle holds a completed arrangement from a fish to a bird, and its fixed tiles always have that arrangement's words.
+- Cutting one fixes the two ends and the tiles that were chosen, and lifts every other.
+- Resuming a position restores it exactly, if it has the puzzle's shape and fixed words, and otherwise changes nothing. Writing it to the save and reading it back is only tested.
+- A new floor in the courtyard has the size that was asked for, and its ends are at least four steps apart by the page's distances. Those distances are only tested.
+- Given a word's two distances, its percentage of bird is the share of the way that lies behind it, rounded down.
+
+**Hints**
+- A hint says "can't be finished" only if no finished floor has all of your tiles. The proof follows the whole search, and supposes one thing: that the table of words one letter apart misses no pair. A test checks that for every pair in the list.
+- A hinted word belongs to a finished floor that has all of your tiles. When a hint says that one lift is enough, a finished floor has all of your other tiles. Where the search found that floor, both are checked on every call, and the page would panic rather than give a false hint.
+- A hint never says to lift a fixed tile, or one that matches the arrangement.
+- Given the floor that the last hint led toward, a hint keeps to it for as long as your tiles do. That the page remembers that floor is only tested.
 
 ## What's only tested
-- The ladder distances, and the drawings that are made from them.
-- That the search finds a way when there is one. So a hint's "can't be finished", and its promise that one lift is enough, are tested and not proved. The search is compared with trying every word, and it says so if it gives up.
-- That the built-in rooms can be read, and that the courtyard always finds a new floor.
-- All that the page shows and does: the marks and counts, the keys, Undo, saving, two tabs at once, damaged saves and a phone's screen.
+- The ladder distances, from every fish and every bird to every word, and the drawings that are made from them.
+- That a floor changes gradually. For every pair of ends that are four or more steps apart, and every two words that may be neighbors, the creatures differ by at most a quarter. The order in which the search tries words, which keeps a floor even, is tested on examples.
+- That the search finds a way before it gives up, and that following the hints finishes a floor. The search is compared with trying every word.
+- That the built-in rooms can be read, that the courtyard always finds a new floor, and how many tiles it fixes and where.
+- All that the page shows and does, since the proofs stop at the functions that it calls: which ends the creatures are drawn from, the marks and counts, a hint's sentence, the keys, Undo, saving, two tabs at once, damaged saves and a phone's screen. The marks are compared with a plain model over a run of random moves.
 
 ## The code
 It's all in site/src.
@@ -45,6 +63,7 @@ It's all in site/src.
 |-|-|
 | words, floor, puzzle, fairness | The rules and their proofs |
 | rooms, cutter, solver, hints | The built-in floors, new floors, the search and the advice |
+| proofs/solver | Why the search's dead ends are real |
 | ladder, anatomy, glaze, creature | From a word's distances to its picture |
 | game, saves, keys | The page's state |
 | app, board, panel, bench, finale, house, help, titled_dialog, phrases | The views, and their sentences |
