@@ -40,6 +40,15 @@ test "the tile to lift is the one that's in the way, and not just the first that
   expect advice_for(puzzle, at(1, 0)) == :lift(at(2, 3), "WREN", true, true)
 }
 
+// CAMP and WREN would each spoil the floor alone, and YARD does no harm.
+test "with two mistakes down, the tile to lift is one of them" {
+  var puzzle = Room.pantry.puzzle()
+  puzzle.lay(at(0, 0), "YARD")
+  puzzle.lay(at(2, 1), "CAMP")
+  puzzle.lay(at(2, 3), "WREN")
+  expect advice_for(puzzle, at(1, 0)) == :lift(at(2, 1), "CAMP", true, false)
+}
+
 test "following the hints finishes any floor, whatever was laid before" {
   set_time_limit(120s)
   var puzzle = each(Room.all).puzzle(), rng = random.new(each(1, 2, 3))
