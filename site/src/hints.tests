@@ -49,6 +49,53 @@ test "with two mistakes down, the tile to lift is one of them" {
   expect advice_for(puzzle, at(1, 0)) == :lift(at(2, 1), "CAMP", true, false)
 }
 
+// Half of some way to finish a room, which needn't be its arrangement, and up to three words more.
+fn with_mistakes(room: Room, seed: Int) -> Puzzle {
+  var puzzle = room.puzzle(), rng = random.new(seed), spots = puzzle.floor.empty_spots()
+  :found(way) = solve(puzzle.floor, Scale(puzzle.fish(), puzzle.bird()), seed, 100_000)
+    else panic("every room can be finished")
+  rng.shuffle(edit spots)
+  half = spots.size / 2
+  puzzle.resume(way.keeping(puzzle.fixed + spots[..half]))
+  for spot in spots[half..half + 3] {
+    :open(offered) = puzzle.floor.outlook(spot) else continue
+    puzzle.lay(spot, offered[rng.below(offered.size)]) catch _ { panic("it was on offer") }
+  }
+
+  puzzle
+}
+
+// Whether some choice of the player's other tiles can be finished without this one, and not with
+// it.
+fn is_in_the_way(puzzle: Puzzle, spot: Spot) -> Bool {
+  scale = Scale(puzzle.fish(), puzzle.bird())
+  var choices: List<List<Spot>> = [puzzle.fixed]
+  for other in puzzle.laid_spots() {
+    if other != spot { choices.append(choices.map(kept => kept + [other])) }
+  }
+
+  choices.any(kept => {
+    solve(puzzle.floor.keeping(kept), scale, 0, 100_000) is :found(_)
+      and solve(puzzle.floor.keeping(kept + [spot]), scale, 0, 100_000) is :dead_end
+  })
+}
+
+test "a hint only says to lift a tile that's in the way" {
+  set_time_limit(120s)
+  room = each(Room.pantry, Room.porch, Room.scullery, Room.kitchen)
+  var first_lifts = 0
+  for seed in 0..20 {
+    var puzzle = with_mistakes(room, seed)
+    while advice_for(puzzle, puzzle.floor.empty_spots()[0]) is :lift(spot, _, _, is_enough) {
+      expect is_in_the_way(puzzle, spot)
+      puzzle.lift(spot)
+      if not is_enough { first_lifts += 1 }
+    }
+  }
+
+  expect first_lifts > 0
+}
+
 test "following the hints finishes any floor, whatever was laid before" {
   set_time_limit(120s)
   var puzzle = each(Room.all).puzzle(), rng = random.new(each(1, 2, 3))
