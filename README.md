@@ -23,6 +23,7 @@ The brief leaves these open, and this is what was decided.
 - A word's distance from an end is the length of the shortest ladder through the list. One that's 1 step from the fish and 3 from the bird is a quarter bird. A word that no ladder reaches, such as ECHO, is drawn as an egg.
 - A floor's ends are at least four steps apart, so a creature differs from its neighbor by at most a quarter of the way. The Pantry is the exception: CARP is three steps from HAWK, so it changes by thirds.
 - A hint says that a floor can't be finished only when that's known. If its search gives up, it says that no way has turned up.
+- Where one lift isn't enough, a hint names the first of your words, in reading order, that leaves no way to finish. That may not lead to the fewest lifts.
 - A tab follows what another does in the same room, even when that cuts a new floor.
 - A saved floor that's damaged is dropped, and a damaged courtyard plan gives way to the courtyard's first floor. The other rooms keep their work, unless the save as a whole can't be read.
 - The list has 2,232 four-letter words. It was written out for this page and not checked against a dictionary, so it lacks some real ones.
@@ -53,6 +54,7 @@ These hold for every floor and every move, in the code that the page runs. They'
 - The ladder distances, from every fish and every bird to every word, and the drawings that are made from them.
 - That a floor changes gradually. For every pair of ends that are four or more steps apart, and every two words that may be neighbors, the creatures differ by at most a quarter. The order in which the search tries words, which keeps a floor even, is tested on examples.
 - That the search finds a way before it gives up, and that following the hints finishes a floor. The search is compared with trying every word.
+- That the tile to lift is in the way, so that some of your other tiles could be finished without it and not with it. If a search gives up, a hint may name one that isn't.
 - That the built-in rooms can be read, that the courtyard always finds a new floor, and how many tiles it fixes and where.
 - All that the page shows and does, since the proofs stop at the functions that it calls: which ends the creatures are drawn from, the marks and counts, a hint's sentence, the keys, Undo, saving, two tabs at once, damaged saves and a phone's screen. The marks are compared with a plain model over a run of random moves.
 

@@ -104,10 +104,22 @@ fn tile_to_lift(puzzle: Puzzle, scale: Scale, is_hopeless: Bool) -> Hint {
     }
   }
 
-  Hint {
-    advice: :lift(strays[0], word_at(puzzle, strays[0]), is_hopeless, false),
-    goal: puzzle.answer,
+  spot = first_in_the_way(puzzle.floor, scale, strays)
+  Hint { advice: :lift(spot, word_at(puzzle, spot), is_hopeless, false), goal: puzzle.answer }
+}
+
+// Most strays do no harm. So they're tried in order, each with those before it, until one leaves no
+// way to finish. The last needs no search, since that's the floor as it stands.
+fn first_in_the_way(floor: Floor, scale: Scale, strays: [Spot]) -> Spot {
+  claim strays.has(result)
+
+  for count in 1..strays.size {
+    var position = floor
+    for later in strays[count..] { position.lift(later) }
+    if solve(position, scale, 0, guesses_per_lift) is :dead_end { return strays[count - 1] }
   }
+
+  strays[strays.size - 1]
 }
 
 fn way_without(puzzle: Puzzle, scale: Scale, spot: Spot) -> Floor? {
