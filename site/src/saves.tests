@@ -73,6 +73,15 @@ test "a tab follows a new plan, even if the same words are down" {
   expect tab.texts(css(".tile.fixed .word")) == ["SEAT", "TEAL", "SCAR", "SEAS", "SHAD", "SHAM"]
 }
 
+test "a tab that hasn't heard of another's word doesn't save over it" {
+  tab = open_tab("/")
+  unheard = `{"floors": {"doorstep": [". . DUCK", ". . DUSK", "BASS . BUSK"]}}`
+  tab.store(:local, "fish-to-fowl", unheard, is_heard: false)
+  lay(tab, 2, 1, "bask")
+  tab.reload()
+  expect tab.texts(css("#tile-1-2 .word")) == ["DUSK"]
+}
+
 test "a saved floor that breaks a rule is dropped, and the other rooms are kept" {
   set_time_limit(120s)
   damaged = each(
