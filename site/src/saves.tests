@@ -1,4 +1,4 @@
-import test_tabs { css, open_tab, wait }
+import test_tabs { BrowserTab, css, open_tab, wait }
 import ./helpers { enter, lay, selected, shown, tile }
 
 with test_tabs
@@ -80,6 +80,53 @@ test "a tab that hasn't heard of another's word doesn't save over it" {
   lay(tab, 2, 1, "bask")
   tab.reload()
   expect tab.texts(css("#tile-1-2 .word")) == ["DUSK"]
+}
+
+// Everything on the page that saves. A word has to be selected, with a move to undo and one to
+// redo.
+type Move = lay | lift | start_over | cut | undo | redo | enter | hide_words
+
+fn make(tab: BrowserTab, move: Move) {
+  match move {
+    :lay => lay(tab, 3, 1, "sham")
+    :lift => tab.click("Lift")
+    :start_over => tab.click("Start over")
+    :cut => tab.click("Small")
+    :undo => tab.click("Undo")
+    :redo => tab.click("Redo")
+    :enter => enter(tab, "doorstep")
+    :hide_words => tab.click("Show the words that fit")
+  }
+}
+
+// The other tab's word is one that this tab never lays.
+test "whatever a tab does before it hears of another's word, that word and the screen are saved" {
+  set_time_limit(120s)
+  tab = open_tab("/")
+  enter(tab, "courtyard")
+  lay(tab, 2, 0, "scad")
+  lay(tab, 1, 0, "scat")
+  tab.click("Undo")
+  tab.click(tile(2, 0))
+
+  (room, rows, word) = each(
+    ("courtyard", `"SEAT . TEAR TEAL", ". SCAR . .", "SCAD . . SEAS", "SHAD . . ."`, "TEAR"),
+    ("doorstep", `". . DUCK", ". . DUSK", "BASS . BUSK"`, "DUSK"),
+  )
+
+  var save = json.parse(tab.stored(:local, "fish-to-fowl") else "").tree()
+  expect save.put_at(["floors", room], json.parse("[{rows}]").tree())
+  tab.store(:local, "fish-to-fowl", save.json(), is_heard: false)
+  (move, before) = (each(Move.all), shown(tab))
+  make(tab, move)
+  screen = shown(tab)
+
+  // A save in another room is no reason to refuse the move.
+  if room == "doorstep" { expect (screen == before) == (move == :hide_words) }
+  tab.reload()
+  expect shown(tab) == screen
+  enter(tab, room)
+  expect tab.texts(css(".tile .word")).has(word)
 }
 
 test "a saved floor that breaks a rule is dropped, and the other rooms are kept" {
