@@ -48,18 +48,28 @@ pub fn set_draft(typed: Str) {
   @complaint = if is_refused { phrases.why_refused(:fixed, letters) } else { "" }
 }
 
-// Every move ends here.
-fn settle(spot: Spot) {
-  select(spot)
+// Every move is made here. `move` returns the tile to select, or none if it was refused. It's only
+// made on the floor that was last saved, or saving it would erase another tab's work.
+fn play(move: fn() -> Spot?) {
+  seen = copy @current
+  saves.read_again()
+  if @current != seen {
+    @complaint = "Another tab had changed this floor, so try that again."
+    return
+  }
+
+  select(move() else return)
   saves.keep(@room, @current)
 }
 
 pub fn enter(next_room: Room) {
   if next_room == @room { return }
-  @room = next_room
-  @current = saves.puzzle_in(next_room)
-  @history.clear()
-  settle(@current.first_spot())
+  play(() => {
+    @room = next_room
+    @current = saves.puzzle_in(next_room)
+    @history.clear()
+    @current.first_spot()
+  })
 }
 
 // Another tab has saved. If it changed this floor, Undo would erase its work, so that's forgotten.
@@ -73,46 +83,58 @@ pub fn catch_up() {
 
 pub fn lay(word: Str) {
   spot = copy @selected
-  @history.change(edit @current, it => it.lay(spot, word)) catch refusal {
-    @complaint = phrases.why_refused(refusal, word)
-    return
-  }
+  play(() => {
+    @history.change(edit @current, it => it.lay(spot, word)) catch refusal {
+      @complaint = phrases.why_refused(refusal, word)
+      return none
+    }
 
-  settle(@current.next_spot(spot) else spot)
+    @current.next_spot(spot) else spot
+  })
 }
 
 pub fn lift(spot: Spot) {
-  @history.change(edit @current, it => it.lift(spot))
-  settle(spot)
+  play(() => {
+    @history.change(edit @current, it => it.lift(spot))
+    spot
+  })
 }
 
 pub fn start_over() {
-  @history.change(edit @current, it => it.start_over())
-  settle(@current.first_spot())
+  play(() => {
+    @history.change(edit @current, it => it.start_over())
+    @current.first_spot()
+  })
 }
 
 // The floor that this replaces can be brought back with Undo.
 pub fn cut_new_floor(extent: Extent) {
-  @history.record(replace(edit @current, cutter.new_puzzle(extent, Random.below(1_000_000_000))))
-  settle(@current.first_spot())
+  play(() => {
+    @history.record(replace(edit @current, cutter.new_puzzle(extent, Random.below(1_000_000_000))))
+    @current.first_spot()
+  })
 }
 
 pub fn step_back() {
-  before = copy @current.floor
-  @history.undo(edit @current)
-  settle_on_change(before)
+  play(() => {
+    before = copy @current.floor
+    @history.undo(edit @current)
+    first_change(before)
+  })
 }
 
 pub fn step_forward() {
-  before = copy @current.floor
-  @history.redo(edit @current)
-  settle_on_change(before)
+  play(() => {
+    before = copy @current.floor
+    @history.redo(edit @current)
+    first_change(before)
+  })
 }
 
-fn settle_on_change(before: Floor) {
+fn first_change(before: Floor) -> Spot {
   after = copy @current.floor
   changed = after.shape.spots().first_where(spot => before.tiles.get(spot) != after.tiles.get(spot))
-  settle(changed else @current.first_spot())
+  changed else @current.first_spot()
 }
 
 // A hint only points the way. It types a word or selects a tile, and leaves the move to the player.

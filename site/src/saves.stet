@@ -24,6 +24,9 @@ pub live shows_words = @slot.value.shows_words
 
 pub fn show_words(is_on: Bool) { @slot.change(saved => saved.shows_words = is_on) }
 
+// A tab can miss another's save, as when it's frozen. If this finds one, the game catches up.
+pub fn read_again() { @slot.read_again() }
+
 pub fn puzzle_in(room: Room) -> Puzzle {
   recut = if room == :courtyard { Puzzle.read(@slot.value.courtyard_plan) } else { none }
   var puzzle = recut else room.puzzle()

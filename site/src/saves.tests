@@ -78,6 +78,7 @@ test "a tab that hasn't heard of another's word doesn't save over it" {
   unheard = `{"floors": {"doorstep": [". . DUCK", ". . DUSK", "BASS . BUSK"]}}`
   tab.store(:local, "fish-to-fowl", unheard, is_heard: false)
   lay(tab, 2, 1, "bask")
+  expect tab.texts(css(".complaint")) == ["Another tab had changed this floor, so try that again."]
   tab.reload()
   expect tab.texts(css("#tile-1-2 .word")) == ["DUSK"]
 }
