@@ -1,4 +1,4 @@
-import test_tabs { BrowserTab, css, open_tab, wait }
+import test_tabs { BrowserTab, css, open_blank_tab, open_tab, wait }
 import ./helpers { enter, lay, selected, shown, tile }
 
 with test_tabs
@@ -174,6 +174,14 @@ test "a damaged plan gives way to the courtyard's first floor, and the other roo
   expect tab.texts(css(".tile .word")) == ["SEAT", "TEAL", "SCAR", "SEAS", "SHAD"]
   enter(tab, "doorstep")
   expect tab.is_visible("1 of 6 laid")
+}
+
+test "a saved floor that isn't even rows of words doesn't cost another room its work" {
+  tab = open_blank_tab()
+  floors = `{"doorstep": [". . DUCK", ". . .", "BASS BASK BUSK"], "pantry": 7}`
+  tab.store(:local, "fish-to-fowl", `{"floors": ` + floors + "}")
+  tab.visit("/")
+  expect tab.texts(css(".progress span")) == ["BASS to DUCK", "1 of 6 laid"]
 }
 
 test "a save that can't be read, or names no room, opens at the Doorstep and is saved over" {
