@@ -184,6 +184,48 @@ test "a saved floor that isn't even rows of words doesn't cost another room its 
   expect tab.texts(css(".progress span")) == ["BASS to DUCK", "1 of 6 laid"]
 }
 
+const worked = """
+  \{
+    "last_room": "pantry",
+    "floors": \{
+      "doorstep": [". . DUCK", ". . .", "BASS BASK BUSK"],
+      "pantry": [". HARD . HAWK", ". . HARD .", "CARP CARD . ."]
+    \},
+    "courtyard_plan": ["back buck DUCK", "bask busk dusk", "BASS bask busk"],
+    "shows_words": false
+  \}
+  """
+
+// Each of the save's parts, by its path, and whether the page has it.
+fn parts_kept(tab: BrowserTab) -> List<(Text, Bool)> {
+  is_in_pantry = tab.texts(css(".progress h2")) == ["The Pantry"]
+  is_hiding = not tab.is_checked("Show the words that fit")
+  tab.click("Floors")
+  [doorstep, pantry, .., courtyard] = tab.texts(css(".tally")) else panic("there are ten rooms")
+  [
+    ("last_room", is_in_pantry),
+    ("shows_words", is_hiding),
+    ("floors.doorstep", doorstep == "1 of 6 laid"),
+    ("floors.pantry", pantry == "1 of 8 laid"),
+    ("courtyard_plan", courtyard.ends_with("of 7 laid")),
+  ]
+}
+
+test "a value of any type in any part of the save costs only that part, even after the next move" {
+  set_time_limit(120s)
+  part = each("last_room", "shows_words", "floors", "floors.doorstep", "courtyard_plan")
+  var save = json.parse(worked).tree()
+  expect save.put_at(part.split('.').list(), json.parse(each("7", `[null]`, `{"a": {}}`)).tree())
+  tab = open_blank_tab()
+  tab.store(:local, "fish-to-fowl", save.json())
+  tab.visit("/")
+
+  // Lifting nothing saves, and changes no floor.
+  tab.press("backspace")
+  tab.reload()
+  for (path, is_kept) in parts_kept(tab) { expect is_kept == not path.starts_with(part) }
+}
+
 test "a save that can't be read, or names no room, opens at the Doorstep and is saved over" {
   tab = open_tab("/")
   tab.store(:local, "fish-to-fowl", each(`{"floors": {"doors`, `{"last_room": "attic"}`))
