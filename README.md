@@ -25,7 +25,7 @@ The brief leaves these open, and this is what was decided.
 - A hint says that a floor can't be finished only when that's known. If its search gives up, it says that no way has turned up.
 - Where one lift isn't enough, a hint names the first of your words, in reading order, that leaves no way to finish. That may not lead to the fewest lifts.
 - A tab follows what another does in the same room, even when that cuts a new floor. If it only finds out as you move, it shows the newer floor and asks you to move again.
-- A saved floor that's damaged is dropped, and a damaged courtyard plan gives way to the courtyard's first floor. The other rooms keep their work, unless the save as a whole can't be read.
+- A saved floor that's damaged is dropped, and a damaged courtyard plan gives way to the courtyard's first floor. The other rooms keep their work, unless the save isn't a JSON object at all.
 - The list has 2,232 four-letter words. It was written out for this page and not checked against a dictionary, so it lacks some real ones.
 
 ## What's proved

@@ -17,7 +17,30 @@ data Saved {
 
 Saved is Json
 
-live slot = storage.slot("fish-to-fowl", Saved {}, on.outside_change: game.catch_up())
+fn Saved.read(text: Str) -> Saved? { json.try_decode<Saved>(text) else salvage(text) }
+
+// Reads each part by itself, so one of the wrong type is dropped and the rest are kept.
+fn salvage(text: Str) -> Saved? {
+  document = json.parse(text) catch _ { return none }
+  if document.root().value() is not :object(_) { return none }
+
+  var saved = Saved {}
+  if document.at("last_room").as_text() is some(name) { saved.last_room = name }
+  if document.at("shows_words").as_bool() is some(is_on) { saved.shows_words = is_on }
+  if rows_in(document.at("courtyard_plan")) is some(plan) { saved.courtyard_plan = plan }
+  for member in document.at("floors").as_object() else json.no_members {
+    if rows_in(member.value) is some(rows) { saved.floors[member.name] = rows }
+  }
+
+  saved
+}
+
+fn rows_in(node: json.Node) -> List<Text>? {
+  node.decode<List<Text>>() catch _ { return none }
+}
+
+live slot =
+  storage.slot("fish-to-fowl", Saved {}, from_text: Saved.read, on.outside_change: game.catch_up())
 
 pub live last_room = Room.from_name(@slot.value.last_room) else Room.doorstep
 pub live shows_words = @slot.value.shows_words

@@ -196,6 +196,10 @@ const worked = """
   \}
   """
 
+test "salvaging misses no part of a save" (saved: Saved) {
+  expect salvage(json.encode(saved)) == saved
+}
+
 // Each of the save's parts, by its path, and whether the page has it.
 fn parts_kept(tab: BrowserTab) -> List<(Text, Bool)> {
   is_in_pantry = tab.texts(css(".progress h2")) == ["The Pantry"]
