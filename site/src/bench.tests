@@ -1,5 +1,5 @@
 import test_tabs { BrowserTab, css, open_blank_tab, open_tab, wait }
-import ./helpers { enter, lay, offered, selected, shown, tile }
+import ./helpers { enter, hold, lay, offered, selected, shown, tile }
 
 with test_tabs
 
@@ -166,6 +166,13 @@ test "a double click lays one word, and a later click lays another" {
   wait(1s)
   tab.click(css("[role=option]", text: "BUSK"))
   expect tab.is_visible("2 of 6 laid")
+}
+
+test "holding Enter in the field lays only the word that was typed" {
+  tab = open_tab("/")
+  tab.type("Word", "bask")
+  hold(tab, "enter")
+  expect tab.texts(css(".tile .word")) == ["DUCK", "BASS", "BASK", "BUSK"]
 }
 
 test "tapping a word doesn't bring up a phone's keyboard" {

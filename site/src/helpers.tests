@@ -1,5 +1,5 @@
 // Ways for page tests to work the floor and read it back.
-import test_tabs { BrowserTab, css }
+import test_tabs { BrowserTab, css, wait }
 
 pub fn tile(row: Int, column: Int) -> Text { css("#tile-{row}-{column}") }
 
@@ -19,4 +19,12 @@ pub fn lay(tab: BrowserTab, row: Int, column: Int, word: Str) {
 pub fn enter(tab: BrowserTab, room: Str) {
   tab.click("Floors")
   tab.click(css("#room-{room}"))
+}
+
+// Holds a key for long enough that it repeats.
+pub fn hold(tab: BrowserTab, key: Str) {
+  tab.key_down(key)
+  wait(500ms)
+  for _ in 0..3 { tab.key_repeat(key) }
+  tab.key_up(key)
 }
