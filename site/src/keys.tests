@@ -1,5 +1,5 @@
 import test_tabs { BrowserTab, css, open_tab }
-import ./helpers { lay, selected, shown, tile }
+import ./helpers { hold, lay, selected, shown, tile }
 
 with test_tabs
 
@@ -38,6 +38,22 @@ test "Backspace lifts a word, unless it's being held to clear some letters" {
   expect tab.texts(css("#tile-2-1 .word")) == ["BASK"]
   tab.press("backspace")
   expect tab.texts(css("#tile-2-1 .bed")) == ["1 word fits"]
+}
+
+test "holding a key that lays or lifts changes the floor just as pressing it once does" {
+  set_time_limit(120s)
+  (key, typed, is_in_field) = (each("enter", "backspace"), each("", "b a s k"), each(false, true))
+  (pressed, held) = (open_tab("/"), open_tab("/", browser: "other"))
+  for tab in [pressed, held] {
+    lay(tab, 1, 0, "bash")
+    tab.click(tile(1, 0))
+    if is_in_field { tab.focus("Word") }
+    press_all(tab, typed)
+  }
+
+  pressed.press(key)
+  hold(held, key)
+  expect shown(held) == shown(pressed)
 }
 
 test "a fixed tile takes no keys" {
