@@ -95,6 +95,10 @@ fn lift(spot: Spot) {
 }
 
 view WordField() {
+  // The list picks again at each repeat of Enter. It hears a key before the handlers here do, so
+  // this lets only the first press through.
+  var is_enter_held = false
+
   live is_offering = saves.shows_words and not (@neighbors.is_empty() and game.draft.is_empty())
   live offered = match @outlook {
     :open(words) if @is_offering =>
@@ -116,7 +120,10 @@ view WordField() {
       no_options=""
       popup_label="Words that fit"
       on.input={game.set_draft(value)}
-      on.pick={pick(value)}
+      on.keydown={@is_enter_held = event.key == "Enter"}
+      on.keyup={if event.key == "Enter" { @is_enter_held = false }}
+      on.blur={@is_enter_held = false}
+      on.pick={if not @is_enter_held { pick(value) }}
     >
       view row(option) {
         <Picture percent_bird={game.scale.place(option)?.percent_bird()}/>

@@ -173,6 +173,11 @@ test "holding Enter in the field lays only the word that was typed" {
   tab.type("Word", "bask")
   hold(tab, "enter")
   expect tab.texts(css(".tile .word")) == ["DUCK", "BASS", "BASK", "BUSK"]
+
+  // Once it's let go, it picks again.
+  wait(1s)
+  tab.press("enter")
+  expect tab.is_visible("2 of 6 laid")
 }
 
 test "tapping a word doesn't bring up a phone's keyboard" {
