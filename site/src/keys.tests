@@ -81,6 +81,13 @@ test "each move can be undone and redone, even starting over" {
   expect shown(tab) == laid
 }
 
+test "Undo's keys leave a half-typed word alone when there's nothing to undo" {
+  tab = open_tab("/")
+  tab.click(tile(0, 0))
+  press_all(tab, "b a control+z")
+  expect selected(tab) == "tile-0-0" and tab.value("Word") == "BA"
+}
+
 test "the arrows work before anything has been clicked, and after a lift" {
   tab = open_tab("/")
   tab.press("up")
