@@ -88,6 +88,27 @@ test "Undo's keys leave a half-typed word alone when there's nothing to undo" {
   expect selected(tab) == "tile-0-0" and tab.value("Word") == "BA"
 }
 
+test "a shortcut does nothing while its button is disabled" {
+  set_time_limit(120s)
+  command = each(commands)
+  tab = open_tab("/")
+  if command.id == :hint {
+    for _ in 0..6 { press_all(tab, "? enter") }
+  }
+
+  tab.click(tile(0, 1))
+  tab.press("b")
+  expect tab.is_disabled(match command.id {
+    :hint => "Hint"
+    :undo => "Undo"
+    :redo => "Redo"
+  })
+
+  before = (tab.screen(), selected(tab))
+  tab.press(command.keys.replace("mod", "control"))
+  expect (tab.screen(), selected(tab)) == before
+}
+
 test "the arrows work before anything has been clicked, and after a lift" {
   tab = open_tab("/")
   tab.press("up")
