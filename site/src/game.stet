@@ -48,7 +48,7 @@ pub fn set_draft(typed: Str) {
   @complaint = if is_refused { phrases.why_refused(:fixed, letters) } else { "" }
 }
 
-// Every move is made here. `move` returns the tile to select, or none if it was refused. It's only
+// Every move is made here. `move` returns the tile to select, or none if it did nothing. It's only
 // made on the floor that was last saved, or saving it would erase another tab's work.
 fn play(move: fn() -> Spot?) {
   seen = copy @current
@@ -118,7 +118,7 @@ pub fn cut_new_floor(extent: Extent) {
 pub fn step_back() {
   play(() => {
     before = copy @current.floor
-    @history.undo(edit @current)
+    if not @history.undo(edit @current) { return none }
     first_change(before)
   })
 }
@@ -126,7 +126,7 @@ pub fn step_back() {
 pub fn step_forward() {
   play(() => {
     before = copy @current.floor
-    @history.redo(edit @current)
+    if not @history.redo(edit @current) { return none }
     first_change(before)
   })
 }
