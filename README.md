@@ -11,6 +11,11 @@ Choose a tile, and then type a word or pick one of those on offer. For a harder 
 
 It's written in Stet, whose pages are experimental. It has only been tried in Chromium.
 
+## Questions for the owner
+1. **Should Start over and Cut a new floor ask first?** They act at once, and Undo takes them back. But Undo is forgotten on a reload, on leaving the room, or when another tab moves there, and the old floor is then gone. They could ask, or Undo could be saved.
+2. **Should the Pantry be recut?** Its ends are three steps apart and every other floor's are four or more, so it changes less gradually. A new Pantry would drop the work that players have saved in this one.
+3. **Should the list be checked against a dictionary?** A tile can be marked impossible though a real word fits, if that word isn't listed. Adding words may shorten ladders, and removing one drops any saved floor that has it.
+
 ## The rules
 1. Every pair of filled tiles that share an edge differs in exactly one position.
 2. Every word is on the built-in list, and appears at most twice. Fixed tiles count.
