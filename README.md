@@ -11,16 +11,14 @@ Choose a tile, and then type a word or pick one of those on offer. For a harder 
 
 It's written in Stet, whose pages are experimental. It has only been tried in Chromium.
 
-## Questions for the owner
-1. **Should Start over and Cut a new floor ask first?** They act at once, and Undo takes them back. But Undo is forgotten on a reload, on leaving the room, or when another tab moves there, and the old floor is then gone. They could ask, or Undo could be saved.
-2. **Should the Pantry be recut?** Its ends are three steps apart and every other floor's are four or more, so it changes less gradually. A new Pantry would drop the work that players have saved in this one.
-3. **Should the list be checked against a dictionary?** A tile can be marked impossible though a real word fits, if that word isn't listed. Adding words may shorten ladders, and removing one drops any saved floor that has it.
-
 ## The rules
 1. Every pair of filled tiles that share an edge differs in exactly one position.
 2. Every word is on the built-in list, and appears at most twice. Fixed tiles count.
 3. Each floor is cut from a completed arrangement, and its fixed tiles never change. Any way of filling it that keeps the rules finishes it.
 4. An empty tile is marked impossible only when no listed word fits its filled neighbors.
+5. A finish never shows less help than its attempt took.
+6. Nothing that you do, in any tab, loses a floor from the album or replaces it with a worse finish.
+7. Every floor in the album is complete, keeps rules 1 and 2, and has its puzzle's fixed words.
 
 The brief leaves these open, and this is what was decided.
 - A word that would break a rule is refused, with the reason, and is never laid.
@@ -31,7 +29,24 @@ The brief leaves these open, and this is what was decided.
 - Where one lift isn't enough, a hint names the first of your words, in reading order, that leaves no way to finish. That may not lead to the fewest lifts.
 - A tab follows what another does in the same room, even when that cuts a new floor. If it only finds out as you move, it shows the newer floor and asks you to move again.
 - A saved floor that's damaged is dropped, and a damaged courtyard plan gives way to the courtyard's first floor. The other rooms keep their work, unless the save isn't a JSON object at all.
-- The list has 2,232 four-letter words. It was written out for this page and not checked against a dictionary, so it lacks some real ones.
+- The list has 2,232 four-letter words. It was written out for this page and not checked against a dictionary, so it lacks some real ones. A tile can be marked impossible though one of those would fit.
+- Start over and a new cut don't ask first. Undo takes them back, until you reload or leave the room, or another tab moves there.
+
+### Attempts and medals
+- Each room has its own attempt, which tabs share. Start over, a new cut and Play again each begin a new one, with no help taken. Start over works whenever a word is down or help has been taken.
+- Each hint counts one, unless the same hint is still showing. It stops showing when you select a tile or move.
+- The offer is used once a word is laid with "Show the words that fit" on, or the switch is turned on while the room's unfinished floor is showing. Tabs share the switch, so that includes a floor in another window that's on screen. A refused word, Redo, coming into a room with the switch on, and the counts and marks on empty tiles are all free.
+- Lifting, Undo, Redo, reloading and changing rooms never take help back. When Undo or Redo crosses to another attempt, that one returns with all the help that it had.
+- Gold is for no help, silver for the offer but no hint, and bronze for any hint. Every move that leaves the floor complete is a finish.
+- An attempt with your words down and no sound record of its help, as in an older save, earns bronze and shows "help not recorded". It stays that way even if you lift them all.
+
+### The album
+- It keeps one best finish for each of the nine rooms, and for every courtyard floor that's been finished. Courtyard floors are the same when their size and fixed tiles are.
+- The better finish has the better medal, then fewer hints, then more different words. A tie keeps the older. One whose help wasn't recorded ranks below all the rest, and two of those go by their different words.
+- The nine rooms come first, in order. Courtyard floors follow, with the last one added first. A better finish of a floor doesn't move it.
+- Play again goes to an entry's room and sets out that floor with only its fixed tiles. One Undo brings back what the room had.
+- A floor that's lying finished in any room enters the album when the page opens, which is how an older save's get there.
+- An entry that's damaged, or isn't a true finish of its floor, is dropped and costs nothing else. The album is saved apart from the rooms, so a tab that still runs an older page can't erase it.
 
 ## What's proved
 These hold for every floor and every move, in the code that the page runs. They're about calls that return, so they don't show that the page never panics or that a search ends.
