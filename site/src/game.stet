@@ -1,5 +1,7 @@
 // The puzzle that's being played, and the moves that change it.
 import extra/undo
+import page
+import ./attempt { Attempt }
 import ./cutter { Extent }
 import ./floor { Floor, Spot }
 import ./hints
@@ -11,9 +13,14 @@ import ./saves
 import ./words
 
 pub var room = saves.last_room
-pub var current = saves.puzzle_in(@room)
+pub var attempt = saves.attempt_in(@room)
+pub live current = @attempt.puzzle
 
-var history = undo.History<Puzzle>.new()
+// A step holds the help that its attempt had at the time, which `step` brings up to date.
+var history = undo.History<Attempt>.new()
+
+// The switch as this tab last had it, to tell when another tab turns it on.
+var was_offering = saves.shows_words
 
 pub live can_undo = @history.can_undo()
 pub live can_redo = @history.can_redo()
@@ -48,86 +55,113 @@ pub fn set_draft(typed: Str) {
   @complaint = if is_refused { phrases.why_refused(:fixed, letters) } else { "" }
 }
 
+// Reads the save again, and complains if the player was looking at an older floor. Help that another
+// tab has taken is no reason to.
+fn confirm_floor() -> Bool {
+  seen = copy @attempt
+  saves.read_again()
+  if @attempt.id == seen.id and @current == seen.puzzle { return true }
+  @complaint = "Another tab had changed this floor, so try that again."
+  false
+}
+
 // Every move is made here. `move` returns the tile to select, or none if it did nothing. It's only
 // made on the floor that was last saved, or saving it would erase another tab's work.
 fn play(move: fn() -> Spot?) {
-  seen = copy @current
-  saves.read_again()
-  if @current != seen {
-    @complaint = "Another tab had changed this floor, so try that again."
-    return
-  }
-
+  if not confirm_floor() { return }
   select(move() else return)
-  saves.keep(@room, @current)
+  saves.keep(@room, @attempt)
 }
 
 pub fn enter(next_room: Room) {
   if next_room == @room { return }
   play(() => {
     @room = next_room
-    @current = saves.puzzle_in(next_room)
+    @attempt = saves.attempt_in(next_room)
     @history.clear()
     @current.first_spot()
   })
 }
 
-// Another tab has saved. If it changed this floor, Undo would erase its work, so that's forgotten.
+// Another tab has saved.
 pub fn catch_up() {
-  latest = saves.puzzle_in(@room)
-  if latest.plan() == @current.plan() and latest.floor == @current.floor { return }
-  @current = latest
+  follow(saves.attempt_in(@room))
+  is_turned_on = saves.shows_words and not @was_offering
+  @was_offering = saves.shows_words
+  if is_turned_on and Window.is_visible() { see_offer() }
+}
+
+// If more than the help has changed, Undo would erase the other tab's work, so that's forgotten.
+fn follow(latest: Attempt) {
+  is_same_floor = latest.puzzle.plan() == @current.plan() and latest.puzzle.floor == @current.floor
+  if latest.id == @attempt.id and is_same_floor { return @attempt.share_help(latest) }
+
+  seen = replace(edit @attempt, latest)
+  @attempt.share_help(seen)
   @history.clear()
   select(@current.first_spot())
 }
 
+pub fn show_words(is_on: Bool) {
+  saves.read_again()
+  if is_on { see_offer() }
+  @was_offering = is_on
+  saves.show_words(is_on)
+}
+
+// The switch has been turned on with this floor showing.
+fn see_offer() {
+  if @is_finished or @attempt.help.used_offer { return }
+  @attempt.use_offer()
+  saves.keep_help(@room, @attempt)
+}
+
 pub fn lay(word: Str) {
   spot = copy @selected
+
+  // The word may have come from an offer that another tab has since turned off.
+  was_offered = copy saves.shows_words
   play(() => {
-    @history.change(edit @current, it => it.lay(spot, word)) catch refusal {
+    @history.change(edit @attempt, it => it.puzzle.lay(spot, word)) catch refusal {
       @complaint = phrases.why_refused(refusal, word)
       return none
     }
 
+    if was_offered or saves.shows_words { @attempt.use_offer() }
     @current.next_spot(spot) else spot
   })
 }
 
 pub fn lift(spot: Spot) {
   play(() => {
-    @history.change(edit @current, it => it.lift(spot))
+    @history.change(edit @attempt, it => it.puzzle.lift(spot))
     spot
   })
 }
 
-pub fn start_over() {
-  play(() => {
-    @history.change(edit @current, it => it.start_over())
-    @current.first_spot()
-  })
+// Begins a new attempt. The one that it replaces can be brought back with Undo.
+fn set_out(take puzzle: Puzzle) -> Spot {
+  @history.record(replace(edit @attempt, Attempt.begin(page.uuid(), puzzle)))
+  @current.first_spot()
 }
 
-// The floor that this replaces can be brought back with Undo.
+pub fn start_over() { play(() => set_out(@current)) }
+
 pub fn cut_new_floor(extent: Extent) {
-  play(() => {
-    @history.record(replace(edit @current, cutter.new_puzzle(extent, Random.below(1_000_000_000))))
-    @current.first_spot()
-  })
+  play(() => set_out(cutter.new_puzzle(extent, Random.below(1_000_000_000))))
 }
 
-pub fn step_back() {
-  play(() => {
-    before = copy @current.floor
-    if not @history.undo(edit @current) { return none }
-    first_change(before)
-  })
-}
+pub fn step_back() { step(() => @history.undo(edit @attempt)) }
+pub fn step_forward() { step(() => @history.redo(edit @attempt)) }
 
-pub fn step_forward() {
+// Within an attempt, its help is carried from step to step. The history can only lead back into an
+// attempt by the step where it was left, so that one has all of its help.
+fn step(take_step: fn() -> Bool) {
   play(() => {
-    before = copy @current.floor
-    if not @history.redo(edit @current) { return none }
-    first_change(before)
+    before = copy @attempt
+    if not take_step() { return none }
+    @attempt.share_help(before)
+    first_change(before.puzzle.floor)
   })
 }
 
@@ -139,6 +173,8 @@ fn first_change(before: Floor) -> Spot {
 
 // A hint only points the way. It types a word or selects a tile, and leaves the move to the player.
 pub fn ask_for_hint() {
+  if not confirm_floor() { return }
+  showing = (copy @selected, copy @tip)
   is_empty = not @current.floor.tiles.has(@selected)
   wanted = if is_empty { copy @selected } else { @current.next_spot(@selected) else return }
   hint = hints.hint(@current, @scale, wanted, @goal)
@@ -152,4 +188,8 @@ pub fn ask_for_hint() {
   }
 
   @tip = phrases.spell_out(hint.advice)
+  if (@selected, @tip) != showing {
+    @attempt.take_hint()
+    saves.keep_help(@room, @attempt)
+  }
 }

@@ -1,5 +1,5 @@
 // Ways for page tests to work the floor and read it back.
-import test_tabs { BrowserTab, css, wait }
+import test_tabs { BrowserTab, css, open_blank_tab, wait }
 
 pub fn tile(row: Int, column: Int) -> Text { css("#tile-{row}-{column}") }
 
@@ -27,4 +27,27 @@ pub fn hold(tab: BrowserTab, key: Str) {
   wait(500ms)
   for _ in 0..3 { tab.key_repeat(key) }
   tab.key_up(key)
+}
+
+// The medal in reach and the hints taken.
+pub fn standing(tab: BrowserTab) -> Text { tab.texts(css(".standing > *")).join(", ") }
+
+pub fn flip_offer(tab: BrowserTab) { tab.click("Show the words that fit") }
+
+pub fn hint_at(tab: BrowserTab, row: Int, column: Int) {
+  tab.click(tile(row, column))
+  tab.click("Hint")
+}
+
+// Takes steps in another tab, and leaves this one as unaware of their saves as a frozen tab is.
+pub fn unheard_by(tab: BrowserTab, steps: fn(BrowserTab)) {
+  other = open_blank_tab(browser: "elsewhere")
+  for key in tab.stored_keys(:local) { other.store(:local, key, tab.stored(:local, key)) }
+  other.visit("/")
+  steps(other)
+  for key in other.stored_keys(:local) {
+    tab.store(:local, key, other.stored(:local, key), is_heard: false)
+  }
+
+  other.close()
 }

@@ -1,4 +1,5 @@
 // The help that a player has taken, and the medal that it leaves in reach.
+import json { Json }
 
 pub table Medal | title: Str | terms: Str {
   gold          | "Gold"     | "for no help at all"
@@ -8,6 +9,8 @@ pub table Medal | title: Str | terms: Str {
 
 // Unless it `is_recorded`, there may have been any amount more, as in a save from before medals.
 pub data Help { hints: Size, used_offer: Bool, is_recorded: Bool }
+
+pub Help is Json
 
 pub const no_help = Help { hints: 0, used_offer: false, is_recorded: true }
 pub const unrecorded = Help { ..no_help, is_recorded: false }

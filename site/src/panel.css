@@ -13,6 +13,9 @@
 .progress p { display: flex; justify-content: space-between; margin: 0; color: var(--muted-foreground) }
 .progress progress { width: 100% }
 
+.standing { display: flex; align-items: center; gap: 0.5rem; margin: -0.25rem 0 0 }
+.standing > span { margin-inline-start: auto; color: var(--muted-foreground) }
+
 .recut { display: flex; align-items: center; gap: 0.35rem }
 .recut button:first-of-type { margin-inline-start: auto }
 

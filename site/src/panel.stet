@@ -11,6 +11,7 @@ import ./saves
 pub view Panel() {
   <div class="panel">
     <Progress/>
+    if not game.is_finished { <Standing/> }
     if game.room == :courtyard { <Recut/> }
     <Tools/>
     if game.is_finished { <Finale/> }
@@ -28,6 +29,14 @@ view Progress() {
     <p><span>"{game.fish} to {game.bird}"</span> <span>{phrases.progress(game.current)}</span></p>
     <progress aria-label="Tiles laid" value={@laid} max={@total}></progress>
   </header>
+}
+
+view Standing() {
+  <p class="standing" role="status">
+    <b>"{game.attempt.help.medal().title} in reach"</b>
+    " "
+    <span>{phrases.hints_taken(game.attempt.help)}</span>
+  </p>
 }
 
 view Recut() {
@@ -71,7 +80,7 @@ view Tools() {
     <button
       type="button"
       class="ghost"
-      disabled={game.current.laid_spots().is_empty()}
+      disabled={game.attempt.is_untouched()}
       on.click={game.start_over()}
     >
       <Icon name={icons.eraser}/>
@@ -87,7 +96,7 @@ view Footnote() {
         type="checkbox"
         role="switch"
         checked={saves.shows_words}
-        on.change={saves.show_words(checked)}
+        on.change={game.show_words(checked)}
       />
       "Show the words that fit"
     </label>

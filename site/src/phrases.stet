@@ -2,6 +2,7 @@
 import ./floor { Refusal }
 import ./hints { Advice }
 import ./ladder { Place }
+import ./medals { Help }
 import ./puzzle { Puzzle }
 import ./words
 
@@ -60,6 +61,10 @@ pub fn whereabouts(place: Place?, fish: Str, bird: Str) -> Text {
 pub fn progress(puzzle: Puzzle) -> Text {
   (laid, left) = (puzzle.laid_spots().size, puzzle.floor.empty_spots().size)
   if left == 0 { "Finished" } else { "{laid} of {laid + left} laid" }
+}
+
+pub fn hints_taken(help: Help) -> Text {
+  if help.is_recorded { help.hints.with_noun("hint", "hints") } else { "help not recorded" }
 }
 
 fn steps(count: Int) -> Text { count.with_noun("step", "steps") }

@@ -1,8 +1,10 @@
 // What's kept in the browser between visits.
 import json { Json }
 import storage
+import ./attempt { Attempt }
 import ./floor { Floor }
 import ./game
+import ./medals { Help }
 import ./puzzle { Puzzle }
 import ./rooms { Room }
 
@@ -13,9 +15,14 @@ data Saved {
   floors: Map<Text, List<Text>> = Map(),
   courtyard_plan: List<Text> = [],
   shows_words: Bool = true,
+  attempts: Map<Text, Record> = Map(),
 }
 
+// No field has a default, so a record that has lost one isn't taken for an attempt with no help.
+data Record { id: Text, help: Help }
+
 Saved is Json
+Record is Json
 
 fn Saved.read(text: Str) -> Saved? { json.try_decode<Saved>(text) else salvage(text) }
 
@@ -30,6 +37,10 @@ fn salvage(text: Str) -> Saved? {
   if rows_in(document.at("courtyard_plan")) is some(plan) { saved.courtyard_plan = plan }
   for member in document.at("floors").as_object() else json.no_members {
     if rows_in(member.value) is some(rows) { saved.floors[member.name] = rows }
+  }
+
+  for member in document.at("attempts").as_object() else json.no_members {
+    saved.attempts[member.name] = member.value.decode<Record>() catch _ { continue }
   }
 
   saved
@@ -60,10 +71,22 @@ pub fn puzzle_in(room: Room) -> Puzzle {
   puzzle
 }
 
-pub fn keep(room: Room, puzzle: Puzzle) {
+pub fn attempt_in(room: Room) -> Attempt {
+  record = @slot.value.attempts.get(room.name)
+  Attempt.resume(record?.id else "", puzzle_in(room), record?.help)
+}
+
+// A floor and its help are saved together, so no tab can find one without the other.
+pub fn keep(room: Room, attempt: Attempt) {
   @slot.change(saved => {
     saved.last_room = room.name
-    saved.floors[room.name] = puzzle.floor.write()
-    if room == :courtyard { saved.courtyard_plan = puzzle.plan() }
+    saved.floors[room.name] = attempt.puzzle.floor.write()
+    saved.attempts[room.name] = Record { id: attempt.id, help: attempt.help }
+    if room == :courtyard { saved.courtyard_plan = attempt.puzzle.plan() }
   })
+}
+
+// Taking help isn't a move, so it doesn't change which room a reload comes back to.
+pub fn keep_help(room: Room, attempt: Attempt) {
+  @slot.change(saved => saved.attempts[room.name] = Record { id: attempt.id, help: attempt.help })
 }

@@ -1,5 +1,5 @@
 import test_tabs { BrowserTab, css, open_blank_tab, open_tab, wait }
-import ./helpers { enter, lay, selected, shown, tile }
+import ./helpers { enter, lay, selected, shown, standing, tile }
 
 with test_tabs
 
@@ -249,4 +249,32 @@ test "play goes on when nothing can be saved" {
   enter(tab, "pantry")
   enter(tab, "doorstep")
   expect tab.is_visible("2 of 6 laid")
+}
+
+test "a word that's down with no sound record of its help earns bronze, even once it's lifted" {
+  set_time_limit(120s)
+  damaged = each(
+    `null`,
+    `{}`,
+    `{"id": "a", "help": {"used_offer": false, "is_recorded": true}}`,
+    `{"id": "a", "help": {"hints": -1, "used_offer": false, "is_recorded": true}}`,
+    `{"id": "a", "help": {"hints": 0, "used_offer": null, "is_recorded": true}}`,
+  )
+
+  sound = `{"id": "b", "help": {"hints": 3, "used_offer": false, "is_recorded": true}}`
+  var save = json.parse(worked).tree()
+  attempts = json.parse(`{"pantry": ` + damaged + `, "doorstep": ` + sound + "}").tree()
+  expect save.put("attempts", attempts)
+  tab = open_blank_tab()
+  tab.store(:local, "fish-to-fowl", save.json())
+  tab.visit("/")
+  tab.click(tile(2, 1))
+  tab.click("Lift")
+  tab.click("Hint")
+  tab.reload()
+  expect standing(tab) == "Bronze in reach, help not recorded" and tab.is_visible("0 of 8 laid")
+  tab.click("Start over")
+  expect standing(tab) == "Gold in reach, 0 hints"
+  enter(tab, "doorstep")
+  expect standing(tab) == "Bronze in reach, 3 hints" and tab.is_visible("1 of 6 laid")
 }

@@ -1,0 +1,146 @@
+import test_tabs { BrowserTab, css, open_tab, wait }
+import ./helpers { enter, flip_offer, hint_at, lay, selected, standing, tile, unheard_by }
+
+with test_tabs
+
+const gold = "Gold in reach, 0 hints"
+const silver = "Silver in reach, 0 hints"
+
+fn unaided_tab() -> BrowserTab {
+  tab = open_tab("/")
+  flip_offer(tab)
+  tab
+}
+
+test "each new hint counts, and only a new attempt is without them" {
+  tab = unaided_tab()
+  for _ in 0..2 {
+    tab.click("Hint")
+    expect tab.value("Word") == "BASK" and standing(tab) == "Bronze in reach, 1 hint"
+  }
+
+  tab.click(tile(0, 0))
+  tab.press("?")
+  expect tab.value("Word") == "BACK" and standing(tab) == "Bronze in reach, 2 hints"
+  tab.press("enter")
+  tab.click("Undo")
+  tab.reload()
+  enter(tab, "pantry")
+  expect standing(tab) == gold
+  enter(tab, "doorstep")
+  expect standing(tab) == "Bronze in reach, 2 hints" and tab.is_visible("0 of 6 laid")
+  tab.click("Start over")
+  expect standing(tab) == gold and tab.is_disabled("Start over")
+  tab.click("Undo")
+  expect standing(tab) == "Bronze in reach, 2 hints"
+  tab.click("Redo")
+  expect standing(tab) == gold
+}
+
+test "a hint to lift counts once too, and any hint counts again once it has gone" {
+  tab = unaided_tab()
+  lay(tab, 0, 0, "wren")
+  for _ in 0..2 { tab.click("Hint") }
+  expect tab.has_text(css(".tip"), "Lift WREN") and standing(tab) == "Bronze in reach, 1 hint"
+  hint_at(tab, 0, 0)
+  tab.reload()
+  expect standing(tab) == "Bronze in reach, 2 hints"
+}
+
+test "turning the offer on uses it, even if it's turned off again and the word is undone" {
+  tab = unaided_tab()
+  lay(tab, 0, 0, "back")
+  expect standing(tab) == gold
+  for _ in 0..2 { flip_offer(tab) }
+  expect standing(tab) == silver
+  tab.click("Undo")
+  expect standing(tab) == silver and tab.is_enabled("Start over")
+}
+
+test "an offer that's already on is free until a word is laid" {
+  tab = unaided_tab()
+  flip_offer(tab)
+  enter(tab, "pantry")
+  lay(tab, 2, 1, "wren")
+  expect standing(tab) == gold
+  lay(tab, 2, 1, "card")
+  expect standing(tab) == silver
+}
+
+test "help that's taken after an Undo stays with its own attempt, whichever way it's left" {
+  tab = unaided_tab()
+  lay(tab, 2, 1, "bask")
+  tab.click("Start over")
+  lay(tab, 1, 2, "dusk")
+  for _ in 0..2 { flip_offer(tab) }
+  for _ in 0..3 { tab.click("Undo") }
+  tab.click("Hint")
+  for (button, expected) in [
+    ("Redo", "Bronze in reach, 1 hint"),
+    ("Redo", silver),
+    ("Redo", silver),
+    ("Undo", silver),
+    ("Undo", "Bronze in reach, 1 hint"),
+  ] {
+    tab.click(button)
+    expect standing(tab) == expected
+  }
+}
+
+test "another tab's hint counts here, and costs neither the typed letters nor Undo" {
+  (first, second) = (unaided_tab(), open_tab("/"))
+  lay(second, 2, 1, "bask")
+  second.click(tile(0, 0))
+  second.type("Word", "ba")
+  first.click("Hint")
+  wait(1s)
+  expect standing(second) == "Bronze in reach, 1 hint"
+  expect selected(second) == "tile-0-0" and second.value("Word") == "BA"
+  second.click("Undo")
+  wait(1s)
+  expect standing(first) == "Bronze in reach, 1 hint" and first.is_visible("0 of 6 laid")
+}
+
+test "whatever a tab does before it hears of another's hint, the hint still counts" {
+  set_time_limit(120s)
+  tab = unaided_tab()
+  lay(tab, 2, 1, "bask")
+  unheard_by(tab, other => other.click("Hint"))
+  step = each("Hint", "Undo", "Show the words that fit", "Start over")
+  tab.click(step)
+  if step == "Start over" { tab.click("Undo") }
+  tab.reload()
+  expect standing(tab) == "Bronze in reach, {if step == "Hint" { "2 hints" } else { "1 hint" }}"
+}
+
+test "a tab that missed a new attempt doesn't bring the old one's help into it" {
+  tab = unaided_tab()
+  tab.click("Hint")
+  unheard_by(tab, other => other.click("Start over"))
+  tab.click(each("Lay", "Hint"))
+  expect tab.is_visible("Another tab had changed this floor, so try that again.")
+  expect standing(tab) == gold and tab.is_visible("0 of 6 laid")
+}
+
+test "a word from an offer that another tab has just turned off still uses it" {
+  tab = open_tab("/")
+  unheard_by(tab, other => flip_offer(other))
+  tab.click(css("[role=option]"))
+  expect standing(tab) == silver
+}
+
+test "the switch uses the offer in another tab's room only if that tab is on screen" {
+  (first, second, is_hidden) = (unaided_tab(), open_tab("/"), each(false, true))
+  enter(second, "pantry")
+  lay(first, 2, 1, "bask")
+  if is_hidden { second.hide() }
+  for _ in 0..2 {
+    flip_offer(first)
+    wait(1s)
+  }
+
+  second.show()
+  expect standing(second) == if is_hidden { gold } else { silver }
+  first.reload()
+  expect first.is_visible("The Doorstep") and standing(first) == silver
+}
