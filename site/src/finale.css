@@ -1,4 +1,5 @@
 .finale {
+  --medal-size: 4rem;
   display: grid;
   gap: 0.5rem;
   justify-items: center;
@@ -11,5 +12,6 @@
 }
 
 .finale h3 { margin: 0; color: inherit; font-size: 1.9rem; font-weight: 700 }
+.finale > :global(.award) { font: 1.25rem var(--font-heading) }
 .finale p { margin: 0 0 0.25rem; text-wrap: balance }
 .finale button { background: var(--ink); color: var(--cream) }

@@ -1,6 +1,7 @@
 // What's shown when the last tile is down.
 import icons { Icon }
 import ./game
+import ./medallion { Award }
 import ./rooms { Room }
 import ./saves
 
@@ -11,6 +12,7 @@ pub view Finale() {
 
   <section class="finale" aria-label="Finished" tabindex="-1" autofocus>
     <h3>"Fins into wings!"</h3>
+    <Award help={game.attempt.help}/>
     <p>
       "{game.fish} became {game.bird} across {@tiles.size} tiles, "
       "in {Set.of(@tiles.values()).size} different words."

@@ -4,3 +4,6 @@ p { margin: 0 0 0.5rem }
 
 .metamorphosis { display: grid; grid-template-columns: min(9rem, 30%) 1fr; gap: 1rem; align-items: center }
 .specimen { border-radius: 8px; overflow: hidden }
+
+.medals { --medal-size: 2.5rem; margin-bottom: 0.5rem; padding: 0 }
+.medals li { display: flex; align-items: center; gap: 0.6rem }

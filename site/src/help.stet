@@ -2,6 +2,8 @@
 import widgets/shortcuts
 import ./creature { Picture }
 import ./keys
+import ./medallion { Medallion }
+import ./medals { Medal }
 import ./titled_dialog { TitledDialog }
 import ./words
 
@@ -24,12 +26,31 @@ pub view Help(on.close) {
       <li>"Every floor can be finished, and any way that keeps the rules counts."</li>
     </ul>
     <Metamorphosis/>
+    <Medals/>
     <h3>"Keys"</h3>
     <p>
       "Arrows move over the floor. Type a word and press Enter to lay it, or Backspace to lift one."
     </p>
     <shortcuts.Sheet commands={keys.commands}/>
   </TitledDialog>
+}
+
+view Medals() {
+  <h3>"Medals"</h3>
+  <ul class="medals">
+    for medal in Medal.all {
+      <li><Medallion medal={medal}/> <span><b>{medal.title}</b> " is {medal.terms}."</span></li>
+    }
+  </ul>
+  <p>
+    "You use the offer by laying a word while “Show the words that fit” is on, or by turning it on "
+    "over an unfinished floor. So for gold, turn it off before your first word. The counts and marks "
+    "on empty tiles are free."
+  </p>
+  <p>
+    "Lifting and Undo don't take help back. Start over, a new cut and Play again each begin a new "
+    "attempt, with none taken."
+  </p>
 }
 
 view Metamorphosis() {

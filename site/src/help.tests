@@ -11,3 +11,14 @@ test "the slider turns a fish into a bird, and keys in the dialog don't reach th
   tab.press("escape")
   expect tab.value("Word") == "" and tab.count(css("dialog")) == 0
 }
+
+test "each medal is drawn and explained" {
+  tab = open_tab("/")
+  tab.click("How to play")
+  expect tab.texts(css(".medals li")) == [
+    "Gold is for no help at all.",
+    "Silver is for using the offer, but no hint.",
+    "Bronze is for taking any hint.",
+  ]
+  expect tab.count(css(".medals li:first-child .gold, .medals li:last-child .bronze")) == 2
+}

@@ -30,7 +30,7 @@ pub fn hold(tab: BrowserTab, key: Str) {
 }
 
 // The medal in reach and the hints taken.
-pub fn standing(tab: BrowserTab) -> Text { tab.texts(css(".standing > *")).join(", ") }
+pub fn standing(tab: BrowserTab) -> Text { tab.texts(css(".standing b, .standing span")).join(", ") }
 
 pub fn flip_offer(tab: BrowserTab) { tab.click("Show the words that fit") }
 
@@ -51,3 +51,20 @@ pub fn unheard_by(tab: BrowserTab, steps: fn(BrowserTab)) {
 
   other.close()
 }
+
+// Three finishes of the Doorstep. A has 7 different words, and the others have 6.
+pub const finish_a: List<Text> = ["BACK BUCK DUCK", "BASK BUSK DUSK", "BASS BASK BUSK"]
+pub const finish_b: List<Text> = ["BACK BUCK DUCK", "BASK BUSK BUCK", "BASS BASK BUSK"]
+pub const finish_c: List<Text> = ["BACK BUCK DUCK", "BASK BACK BUCK", "BASS BASK BUSK"]
+
+// Lays these words on all the tiles that are empty.
+pub fn fill(tab: BrowserTab, rows: [Text]) {
+  for row, text in rows {
+    for column, word in text.words().list() {
+      if tab.count(css("#tile-{row}-{column} .word")) == 0 { lay(tab, row, column, word) }
+    }
+  }
+}
+
+// The finish's medal and hints.
+pub fn award(tab: BrowserTab) -> Text { tab.texts(css(".finale > .award")).join(" | ") }

@@ -31,5 +31,6 @@
   .progress h2 { font-size: 1.15rem }
   .progress p { justify-content: end }
   .progress p span:first-child, .progress progress { display: none }
+  .standing { --medal-size: 1.5rem }
   .tools { margin: 0; padding-bottom: 0.5rem }
 }

@@ -5,6 +5,7 @@ import ./cutter { Extent }
 import ./finale { Finale }
 import ./game
 import ./keys
+import ./medallion { Medallion }
 import ./phrases
 import ./saves
 
@@ -33,6 +34,7 @@ view Progress() {
 
 view Standing() {
   <p class="standing" role="status">
+    <Medallion medal={game.attempt.help.medal()}/>
     <b>"{game.attempt.help.medal().title} in reach"</b>
     " "
     <span>{phrases.hints_taken(game.attempt.help)}</span>
