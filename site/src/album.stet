@@ -1,0 +1,86 @@
+// The best finish of each floor.
+import json { Json }
+import ./finish { Finish }
+import ./floor { Floor }
+import ./medals { Help }
+import ./puzzle { Puzzle }
+import ./rooms { Room }
+
+// A finish as it's saved. Only a courtyard floor has a plan, since the rooms' are built in.
+data Entry { plan: List<Text> = [], floor: List<Text>, help: Help }
+
+// Entries go by their finishes' places, in the order that they were added. Each is checked against
+// the rules only when it's wanted, so that a full album doesn't slow play.
+pub type Album { entries: Map<Text, Entry> = Map() }
+  // No floor is ever lost, or left with a worse finish.
+  claim every method {
+    every place: Text {
+      if (old self).best(place) is some(was) { @best(place) is some(now) and not was.beats(now) }
+    }
+  }
+
+Entry is Json
+pub Album is Json
+
+pub fn Album.new() -> Album { Album {} }
+
+// Reads each entry by itself, so one of the wrong type is dropped and the rest are kept.
+pub fn Album.read(text: Str) -> Album? {
+  document = json.parse(text) catch _ { return none }
+  var entries = Map<Text, Entry>()
+  for member in try document.at("entries").as_object() {
+    entries[member.name] = member.value.decode<Entry>() catch _ { continue }
+  }
+
+  Album { entries }
+}
+
+fn Entry.of(finish: Finish) -> Entry {
+  plan = if finish.room == :courtyard { finish.puzzle.plan() } else { List<Text>() }
+  Entry { plan, floor: finish.puzzle.floor.write(), help: finish.help }
+}
+
+// It's none unless this is a true finish of the floor at `place`.
+fn Entry.finish(self, place: Str) -> Finish? {
+  claim if result is some(finish) { finish.place() == place and finish.help == @help }
+
+  room = Room.from_name(place) else Room.courtyard
+  var puzzle = if room == :courtyard { try Puzzle.read(@plan) } else { room.puzzle() }
+  puzzle.resume(try Floor.read(@floor))
+  finish = try Finish.of(room, puzzle, @help)
+  if finish.place() == place { finish } else { none }
+}
+
+pub fn Album.best(self, place: Str) -> Finish? { (try @entries.get(place)).finish(place) }
+
+// The one that was added last comes first.
+pub fn Album.courtyard(self) -> List<Finish> {
+  @entries.keys()
+    .reversed()
+    .filter_map(place => if Room.from_name(place) is none { @best(place) } else { none })
+}
+
+// A tie keeps the older.
+pub fn Album.wants(self, finish: Finish) -> Bool {
+  finish.beats(@best(finish.place()) else return true)
+}
+
+pub fn Album.add(edit self, finish: Finish) {
+  spec was = (old self).best(finish.place())
+
+  // The floor is then in the album, and what was there stays unless it's beaten.
+  claim @best(finish.place()) is some(now)
+    and (now.help == finish.help or was is not none)
+    and (was is not some(kept) or now.beats(kept) or identical(self, old self))
+  claim every other: Text {
+    other == finish.place() or identical(@entries.get(other), old @entries.get(other))
+  }
+
+  // The finish is judged as it will be read back, since that's what the album will show.
+  (place, entry) = (finish.place(), Entry.of(finish))
+  if not @wants(entry.finish(place) else panic("a finish reads back")) { return }
+
+  // A damaged entry has no place in the order to hand on.
+  if @best(place) is none { @entries.retain((other, _) => other != place) }
+  @entries[place] = entry
+}

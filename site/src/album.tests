@@ -1,0 +1,125 @@
+import ./cutter { Extent }
+import ./floor { floor_of }
+import ./helpers { finish_a, finish_b, finish_c }
+import ./medals { no_help, unrecorded }
+import ./puzzle { doorstep, puzzle_of }
+
+const offer = Help { ..no_help, used_offer: true }
+
+pub fn finish_of(room: Room, take puzzle: Puzzle, rows: List<Text>, help: Help) -> Finish {
+  puzzle.resume(floor_of(rows))
+  Finish.of(room, puzzle, help) else panic("it isn't a finish")
+}
+
+fn shown_at(album: Album, place: Str) -> (List<Text>, Help)? {
+  album.best(place).map(finish => (finish.puzzle.floor.write(), finish.help))
+}
+
+// Ways to finish, from the best to the worst. Those in one list tie.
+const ladder: List<List<(List<Text>, Help)>> = [
+  [(finish_a, no_help)],
+  [(finish_b, no_help), (finish_c, no_help)],
+  [(finish_a, offer)],
+  [(finish_b, offer), (finish_c, offer)],
+  [(finish_a, Help { ..offer, hints: 1 }), (finish_a, Help { ..no_help, hints: 1 })],
+  [(finish_b, Help { ..no_help, hints: 1 })],
+  [(finish_a, Help { ..no_help, hints: 2 })],
+  [(finish_b, Help { ..offer, hints: 900 })],
+  [(finish_a, unrecorded), (finish_a, Help { ..unrecorded, hints: 4 })],
+  [(finish_b, unrecorded), (finish_c, unrecorded)],
+]
+
+test "of any two finishes the album keeps the better, or else the older" {
+  for older_rung, older_ways in ladder {
+    for newer_rung, newer_ways in ladder {
+      for older in older_ways {
+        for newer in newer_ways {
+          var album = Album()
+          for (rows, help) in [older, newer] {
+            album.add(finish_of(:doorstep, doorstep(), rows, help))
+          }
+
+          expect shown_at(album, "doorstep") == if newer_rung < older_rung { newer } else { older }
+        }
+      }
+    }
+  }
+}
+
+fn in_courtyard(plan: List<Text>, help: Help) -> Finish {
+  puzzle = puzzle_of(plan)
+  finish_of(:courtyard, puzzle, puzzle.answer.write(), help)
+}
+
+const cut_a: List<Text> = ["back buck DUCK", "bask busk dusk", "BASS bask BUSK"]
+const cut_b: List<Text> = ["back buck DUCK", "bask busk buck", "BASS bask BUSK"]
+const cut_a_with_back: List<Text> = ["BACK buck DUCK", "bask busk dusk", "BASS bask BUSK"]
+
+test "courtyard floors go by their fixed tiles, and a better finish doesn't move one" {
+  var album = Album()
+  album.add(in_courtyard(cut_a, offer))
+  album.add(in_courtyard(cut_a_with_back, offer))
+  album.add(in_courtyard(cut_b, no_help))
+  expect album.best("doorstep") is none
+  album.add(finish_of(:doorstep, doorstep(), finish_a, no_help))
+  expect album.courtyard().map(finish => finish.puzzle.plan()) == [cut_a_with_back, cut_b]
+}
+
+test "a finish of any room or any cut reads back from the saved album" {
+  set_time_limit(120s)
+  cuts = Extent.all.map(extent => (Room.courtyard, cutter.new_puzzle(extent, 7)))
+  for (room, puzzle) in Room.all.map(room => (room, room.puzzle())) + cuts {
+    finish = finish_of(room, puzzle, puzzle.answer.write(), Help { ..offer, hints: 2 })
+    var album = Album()
+    album.add(finish)
+    kept = Album.read(json.encode(album))?.best(finish.place()) else panic("it was lost")
+    expect kept.room == room and kept.help == finish.help
+    expect kept.puzzle.floor == puzzle.answer and kept.puzzle.plan() == puzzle.plan()
+  }
+}
+
+test "a damaged entry is dropped, costs no other, and gives way to any finish" {
+  (damaged, sound) = (in_courtyard(cut_a, no_help), in_courtyard(cut_a_with_back, no_help))
+  var album = Album()
+  for finish in [damaged, sound, finish_of(:doorstep, doorstep(), finish_a, no_help)] {
+    album.add(finish)
+  }
+
+  room = each(Room.doorstep, Room.courtyard)
+  worst = finish_of(room, doorstep(), finish_b, unrecorded)
+  (path, value) = each(
+    ("", `7`),
+    ("help", `null`),
+    ("help", `{"hints": 0}`),
+    ("help hints", `-1`),
+    ("floor", `[]`),
+    ("floor", `["FISH BUCK DUCK", "BASK BUSK DUSK", "BASS BASK BUSK"]`),
+    ("floor", `[". BUCK DUCK", "BASK BUSK DUSK", "BASS BASK BUSK"]`),
+    ("floor", `["BACK BUCK DUCK", "BASK BUSK DUSK", "BASS BASK BUSY"]`),
+    ("floor", `["BACK BUCK DUCK", "BASK BACK BUCK", "BASS BASK BACK"]`),
+    ("floor", `["BACK BUCK LUCK", "BASK BUSK BUCK", "BASS BASK BUSK"]`),
+  )
+
+  var save = json.parse(json.encode(album)).tree(), steps: List<Str> = ["entries"]
+  place = worst.place()
+  steps.push(place)
+  steps.extend(path.words().list())
+  expect save.put_at(steps, json.parse(value).tree())
+  var salvaged = Album.read(save.json()) else panic("it's still an album")
+  for other in album.entries.keys() {
+    expect shown_at(salvaged, other) == if other == place { none } else { shown_at(album, other) }
+  }
+
+  salvaged.add(worst)
+  expect shown_at(salvaged, place) == (finish_b, unrecorded)
+  expect salvaged.entries.keys().last() == place
+}
+
+test "a true finish of one floor is no entry for another" {
+  var album = Album()
+  (own, other) = (in_courtyard(cut_a, no_help), in_courtyard(cut_a_with_back, no_help))
+  for place in [other.place(), "pantry", "courtyard", "attic"] {
+    album.entries[place] = Entry.of(own)
+    expect album.best(place) is none and album.courtyard().is_empty()
+  }
+}
