@@ -14,4 +14,5 @@
 .finale h3 { margin: 0; color: inherit; font-size: 1.9rem; font-weight: 700 }
 .finale > :global(.award) { font: 1.25rem var(--font-heading) }
 .finale p { margin: 0 0 0.25rem; text-wrap: balance }
+.verdict { margin-bottom: 0.25rem; font-weight: 600; text-wrap: balance }
 .finale button { background: var(--ink); color: var(--cream) }

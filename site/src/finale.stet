@@ -1,22 +1,24 @@
 // What's shown when the last tile is down.
 import icons { Icon }
+import ./finish { Finish }
 import ./game
 import ./medallion { Award }
+import ./phrases
 import ./rooms { Room }
 import ./saves
 
-pub view Finale() {
-  live tiles = game.current.floor.tiles
+pub view Finale(finish: Finish) {
   live next_room =
     Room.all.first_where(room => not saves.puzzle_in(room).floor.is_complete()) else Room.courtyard
 
   <section class="finale" aria-label="Finished" tabindex="-1" autofocus>
     <h3>"Fins into wings!"</h3>
-    <Award help={game.attempt.help}/>
+    <Award help={finish.help}/>
     <p>
-      "{game.fish} became {game.bird} across {@tiles.size} tiles, "
-      "in {Set.of(@tiles.values()).size} different words."
+      "{game.fish} became {game.bird} across {finish.puzzle.floor.tiles.size} tiles, "
+      "in {phrases.different_words(finish)}."
     </p>
+    <div class="verdict">{phrases.verdict(finish, saves.album.best(finish.place()))}</div>
     if @next_room != game.room {
       <button type="button" class="primary" on.click={game.enter(@next_room)}>
         "On to {@next_room.title}"

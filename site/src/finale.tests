@@ -1,5 +1,8 @@
 import test_tabs { BrowserTab, css, open_tab, wait }
-import ./helpers { award, fill, finish_a, flip_offer, lay, standing, tile, unheard_by }
+import ./helpers {
+  award, fill, finish_a, finish_b, finish_c, flip_offer, lay, medals, standing, tile, unheard_by,
+  verdict,
+}
 
 with test_tabs
 
@@ -82,4 +85,46 @@ test "a finish shows another tab's hint, whether or not it was heard of" {
   fill(second, finish_a)
   wait(1s)
   expect award(first) == "Bronze, 1 hint" and award(second) == "Bronze, 1 hint"
+}
+
+const kept = "The album kept this finish."
+
+test "a finish after a lift can replace the first, and outlasts Start over and a reload" {
+  tab = open_tab("/")
+  flip_offer(tab)
+  fill(tab, finish_b)
+  expect award(tab) == "Gold, 0 hints" and verdict(tab) == kept
+  expect tab.has_text(css(".finale p"), "in 6 different words")
+  tab.click(tile(1, 2))
+  tab.click("Lift")
+  fill(tab, finish_a)
+  expect award(tab) == "Gold, 0 hints" and verdict(tab) == kept
+  for _ in 0..2 { tab.click("Undo") }
+  expect verdict(tab)
+    == "Not kept. The album has a better finish: gold, 0 hints, 7 different words."
+  tab.click("Start over")
+  tab.reload()
+  expect tab.is_visible("0 of 6 laid") and medals(tab) == ["doorstep Gold"]
+}
+
+test "a finish says when the album keeps an equal or a better one" {
+  set_time_limit(120s)
+  tab = open_tab("/")
+  fill(tab, finish_b)
+  expect award(tab) == "Silver, 0 hints" and verdict(tab) == kept
+  tab.click("Start over")
+  fill(tab, finish_c)
+  expect award(tab) == "Silver, 0 hints"
+  expect verdict(tab)
+    == "Not kept. The album has an equal finish: silver, 0 hints, 6 different words."
+  tab.click("Start over")
+  tab.click("Hint")
+  fill(tab, finish_a)
+  expect award(tab) == "Bronze, 1 hint" and medals(tab) == ["doorstep Silver"]
+  expect verdict(tab)
+    == "Not kept. The album has a better finish: silver, 0 hints, 6 different words."
+  tab.click("Start over")
+  flip_offer(tab)
+  fill(tab, finish_c)
+  expect award(tab) == "Gold, 0 hints" and verdict(tab) == kept
 }

@@ -1,5 +1,6 @@
 // Ways for page tests to work the floor and read it back.
 import test_tabs { BrowserTab, css, open_blank_tab, wait }
+import ./rooms { Room }
 
 pub fn tile(row: Int, column: Int) -> Text { css("#tile-{row}-{column}") }
 
@@ -68,3 +69,20 @@ pub fn fill(tab: BrowserTab, rows: [Text]) {
 
 // The finish's medal and hints.
 pub fn award(tab: BrowserTab) -> Text { tab.texts(css(".finale > .award")).join(" | ") }
+
+pub fn verdict(tab: BrowserTab) -> Text { tab.texts(css(".verdict")).join(" | ") }
+
+// The rooms that show a medal under Floors, as in "doorstep Gold".
+pub fn medals(tab: BrowserTab) -> List<Text> {
+  tab.click("Floors")
+  found = Room.all.flat_map(room => {
+    tab.texts(css("#room-{room.name} .best")).map(medal => "{room.name} {medal}")
+  })
+
+  tab.click("Close")
+  found
+}
+
+pub const pantry_finish: List<Text> = [
+  "HARP HARD HARK HAWK", "WARP WARD HARD HARK", "CARP CARD LARD LARK",
+]

@@ -4,6 +4,7 @@
   display: grid;
   gap: 0.1rem;
   justify-items: center;
+  align-content: start;
   height: auto;
   padding: 0.6rem 0.25rem 0.75rem;
   border: 1px solid var(--rule);
@@ -16,6 +17,7 @@
 .room b { font: 700 1.1rem var(--font-heading) }
 .room small { color: var(--muted-foreground) }
 .room .done { color: light-dark(#1c7046, #7fdcae); font-weight: 700 }
+.best { display: flex; align-items: center; gap: 0.35rem; margin-top: 0.2rem; font-weight: 600 }
 
 .plinth { display: grid; place-items: center; height: 9rem; margin-bottom: 0.3rem }
 

@@ -2,6 +2,7 @@
 import ./creature { Picture }
 import ./game
 import ./ladder { Scale }
+import ./medallion { Medallion }
 import ./phrases
 import ./puzzle { Puzzle }
 import ./rooms { Room }
@@ -26,6 +27,7 @@ pub view House(on.close) {
 
 view RoomCard(room: Room, ...button) {
   live puzzle = saves.puzzle_in(room)
+  live medal = saves.album.best(room.name).map(finish => finish.help.medal())
 
   <button
     type="button"
@@ -43,6 +45,9 @@ view RoomCard(room: Room, ...button) {
     <small class="tally" class.done={@puzzle.floor.is_complete()}>
       {phrases.progress(@puzzle)}
     </small>
+    if @medal is some(medal) {
+      <span class="best"><Medallion medal={medal}/>{medal.title}</span>
+    }
   </button>
 }
 

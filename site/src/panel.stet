@@ -3,6 +3,7 @@ import icons { Icon }
 import ./bench { Bench }
 import ./cutter { Extent }
 import ./finale { Finale }
+import ./finish { Finish }
 import ./game
 import ./keys
 import ./medallion { Medallion }
@@ -15,7 +16,9 @@ pub view Panel() {
     if not game.is_finished { <Standing/> }
     if game.room == :courtyard { <Recut/> }
     <Tools/>
-    if game.is_finished { <Finale/> }
+    if Finish.of(game.room, game.current, game.attempt.help) is some(finish) {
+      <Finale finish={finish}/>
+    }
     <Bench/>
     <Footnote/>
   </div>

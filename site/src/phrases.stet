@@ -1,4 +1,5 @@
 // The sentences that the page puts together.
+import ./finish { Finish }
 import ./floor { Refusal }
 import ./hints { Advice }
 import ./ladder { Place }
@@ -65,6 +66,18 @@ pub fn progress(puzzle: Puzzle) -> Text {
 
 pub fn hints_taken(help: Help) -> Text {
   if help.is_recorded { help.hints.with_noun("hint", "hints") } else { "help not recorded" }
+}
+
+pub fn different_words(finish: Finish) -> Text { "{finish.different_words()} different words" }
+
+// `best` is what the album has for the floor that was finished.
+pub fn verdict(finish: Finish, best: Finish?) -> Text {
+  kept = best else return "This finish isn't in the album."
+  is_tied = not kept.beats(finish)
+  if is_tied and kept.puzzle.floor == finish.puzzle.floor { return "The album kept this finish." }
+
+  merits = "{kept.help.medal().name}, {hints_taken(kept.help)}, {different_words(kept)}"
+  "Not kept. The album has {if is_tied { "an equal" } else { "a better" }} finish: {merits}."
 }
 
 fn steps(count: Int) -> Text { count.with_noun("step", "steps") }

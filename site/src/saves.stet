@@ -1,7 +1,9 @@
 // What's kept in the browser between visits.
 import json { Json }
 import storage
+import ./album { Album }
 import ./attempt { Attempt }
+import ./finish { Finish }
 import ./floor { Floor }
 import ./game
 import ./medals { Help }
@@ -51,15 +53,22 @@ fn rows_in(node: json.Node) -> List<Text>? {
 }
 
 live slot =
-  storage.slot("fish-to-fowl", Saved {}, from_text: Saved.read, on.outside_change: game.catch_up())
+  storage.slot("fish-to-fowl", Saved {}, from_text: Saved.read, on.outside_change: take_in())
 
+// The album has a key of its own, so a move doesn't rewrite it and an older page can't erase it.
+live album_slot = storage.slot("fish-to-fowl-album", Album(), from_text: Album.read)
+
+pub live album = @album_slot.value
 pub live last_room = Room.from_name(@slot.value.last_room) else Room.doorstep
 pub live shows_words = @slot.value.shows_words
 
 pub fn show_words(is_on: Bool) { @slot.change(saved => saved.shows_words = is_on) }
 
 // A tab can miss another's save, as when it's frozen. If this finds one, the game catches up.
-pub fn read_again() { @slot.read_again() }
+pub fn read_again() {
+  @album_slot.read_again()
+  @slot.read_again()
+}
 
 pub fn puzzle_in(room: Room) -> Puzzle {
   recut = if room == :courtyard { Puzzle.read(@slot.value.courtyard_plan) } else { none }
@@ -78,6 +87,12 @@ pub fn attempt_in(room: Room) -> Attempt {
 
 // A floor and its help are saved together, so no tab can find one without the other.
 pub fn keep(room: Room, attempt: Attempt) {
+  // If storage was full at the last finish, this may be about to replace its only saved copy.
+  if @album_slot.has_failed {
+    @album_slot.change(_ => {})
+  }
+
+  collect(room, attempt)
   @slot.change(saved => {
     saved.last_room = room.name
     saved.floors[room.name] = attempt.puzzle.floor.write()
@@ -89,4 +104,23 @@ pub fn keep(room: Room, attempt: Attempt) {
 // Taking help isn't a move, so it doesn't change which room a reload comes back to.
 pub fn keep_help(room: Room, attempt: Attempt) {
   @slot.change(saved => saved.attempts[room.name] = Record { id: attempt.id, help: attempt.help })
+}
+
+// This is all that adds to the album. It adds to the newest one, so no tab's finish is lost.
+fn collect(room: Room, attempt: Attempt) {
+  finish = Finish.of(room, attempt.puzzle, attempt.help) else return
+  @album_slot.read_again()
+  if @album.wants(finish) { @album_slot.change(latest => latest.add(finish)) }
+}
+
+// An older page, even one that's still open in another tab, leaves its finishes out of the album.
+fn collect_all() {
+  for room in Room.all { collect(room, attempt_in(room)) }
+}
+
+task collect_at_start { collect_all() }
+
+fn take_in() {
+  collect_all()
+  game.catch_up()
 }

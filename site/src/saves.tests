@@ -1,5 +1,8 @@
 import test_tabs { BrowserTab, css, open_blank_tab, open_tab, wait }
-import ./helpers { enter, lay, selected, shown, standing, tile }
+import ./helpers {
+  award, enter, fill, finish_a, finish_b, flip_offer, hint_at, lay, medals, pantry_finish, selected,
+  shown, standing, tile, unheard_by, verdict,
+}
 
 with test_tabs
 
@@ -277,4 +280,84 @@ test "a word that's down with no sound record of its help earns bronze, even onc
   expect standing(tab) == "Gold in reach, 0 hints"
   enter(tab, "doorstep")
   expect standing(tab) == "Bronze in reach, 3 hints" and tab.is_visible("1 of 6 laid")
+}
+
+// As the page wrote it before it had medals.
+const older_save = """
+  \{
+    "last_room": "doorstep",
+    "floors": \{
+      "doorstep": ["BACK BUCK DUCK", "BASK BUSK DUSK", "BASS BASK BUSK"],
+      "pantry": [". HARD . HAWK", ". YARD HARD .", "CARP . . ."],
+      "porch": ["TORT . . ROOK", ". . . .", ". . SOOT .", "SOLE . . FORT"]
+    \},
+    "courtyard_plan": [],
+    "shows_words": true
+  \}
+  """
+
+test "an older save keeps its work, and its finish enters the album below every other" {
+  set_time_limit(120s)
+  tab = open_blank_tab()
+  tab.store(:local, "fish-to-fowl", older_save)
+  tab.visit("/")
+  expect award(tab) == "Bronze, help not recorded" and verdict(tab) == "The album kept this finish."
+  enter(tab, "pantry")
+  expect tab.texts(css("#tile-1-1 .word")) == ["YARD"]
+  expect standing(tab) == "Bronze in reach, help not recorded"
+  enter(tab, "porch")
+  expect standing(tab) == "Gold in reach, 0 hints"
+  enter(tab, "doorstep")
+  tab.click("Start over")
+  for column in 0..2 { hint_at(tab, 0, column) }
+  hint_at(tab, 1, 0)
+  fill(tab, finish_b)
+  expect award(tab) == "Bronze, 3 hints" and verdict(tab) == "The album kept this finish."
+}
+
+test "a tab that still runs the older page adds to the album, and takes nothing from it" {
+  set_time_limit(120s)
+  tab = open_tab("/")
+  enter(tab, "pantry")
+  fill(tab, pantry_finish)
+  tab.store(:local, "fish-to-fowl", older_save, is_heard: each(false, true))
+  wait(1s)
+  tab.click("Start over")
+  tab.store(:local, "fish-to-fowl", "not even JSON")
+  tab.reload()
+  expect medals(tab) == ["doorstep Bronze", "pantry Silver"]
+}
+
+test "a finish in a tab that hasn't heard of another's loses no floor, and no better medal" {
+  set_time_limit(120s)
+  tab = open_tab("/")
+  enter(tab, "pantry")
+  enter(tab, "doorstep")
+  fill(tab, ["BACK BUCK", "BASK BUSK DUSK"])
+  before = tab.stored(:local, "fish-to-fowl")
+  unheard_by(tab, other => {
+    flip_offer(other)
+    other.click("Start over")
+    fill(other, finish_b)
+    enter(other, "pantry")
+    fill(other, pantry_finish)
+  })
+
+  // With the rooms put back, only the album shows what the other tab did.
+  tab.store(:local, "fish-to-fowl", before, is_heard: false)
+  fill(tab, finish_a)
+  expect award(tab) == "Silver, 0 hints"
+  tab.reload()
+  expect medals(tab) == ["doorstep Gold", "pantry Gold"]
+}
+
+test "a finish that storage had no room for is saved once it has" {
+  tab = open_tab("/")
+  tab.set_storage_full(true)
+  fill(tab, finish_a)
+  expect medals(tab) == ["doorstep Silver"]
+  tab.set_storage_full(false)
+  tab.click("Start over")
+  tab.reload()
+  expect medals(tab) == ["doorstep Silver"] and tab.is_visible("0 of 6 laid")
 }
