@@ -49,15 +49,29 @@ h2, h3 { font-family: var(--font-heading) }
 }
 
 dialog { max-width: none; background: var(--paper) }
-.dialog-top { display: flex; align-items: center; justify-content: space-between; margin-bottom: 0.75rem }
+.dialog-top { display: flex; flex-wrap: nowrap; align-items: center; justify-content: space-between; margin-bottom: 0.75rem }
 .dialog-top h2 { margin: 0; font-size: 1.5rem; font-weight: 700 }
+
+/* The album is long, and a phone has no Escape, so its Close button stays in view. */
+dialog:has(.shelf) { padding-top: 0; scroll-padding-top: 4.5rem }
+dialog:has(.shelf) .dialog-top { position: sticky; top: 0; z-index: 1; margin: 0; padding-block: 1rem 0.75rem; background: var(--paper) }
+
+@media (max-width: 60rem) {
+  .frieze { display: none }
+}
 
 /* On a narrow screen the panel goes under the floor. */
 @media (max-width: 56rem) {
   .page { padding: 0.5rem }
   .masthead { gap: 0.5rem; margin-bottom: 0.5rem }
   .masthead h1 { font-size: clamp(1.15rem, 5.6vw, 2rem) }
-  .masthead nav { gap: 0 }
-  .frieze { display: none }
+  .masthead nav { gap: 0.25rem }
   .workshop { grid-template-columns: minmax(0, 1fr); gap: 0.6rem }
+}
+
+/* Beside the title, a phone has room for the buttons' words but not their icons. */
+@media (max-width: 30rem) {
+  .masthead h1 { font-size: 5.2vw }
+  .masthead nav button { padding-inline: 0.5rem }
+  .masthead nav button:not(.ghost) svg { display: none }
 }

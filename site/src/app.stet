@@ -1,14 +1,17 @@
 import icons { Icon }
 import widgets/tooltips
+import ./album_dialog { AlbumDialog }
 import ./board { Board }
 import ./creature { Picture }
 import ./help { Help }
 import ./house { House }
 import ./keys
 import ./panel { Panel }
+import ./saves
 
 view Page() {
   var is_choosing = false
+  var is_browsing = false
   var is_learning = false
 
   <div class="page" on.keydown={keys.press_anywhere(event)}>
@@ -19,6 +22,16 @@ view Page() {
         <button type="button" on.click={@is_choosing = true}>
           <Icon name={icons.layout_grid}/>
           "Floors"
+        </button>
+        <button
+          type="button"
+          on.click={
+            saves.read_again()
+            @is_browsing = true
+          }
+        >
+          <Icon name={icons.book_open}/>
+          "Album"
         </button>
         <button type="button" class="ghost" aria-label="How to play" on.click={@is_learning = true}>
           <Icon name={icons.circle_question_mark}/>
@@ -31,6 +44,7 @@ view Page() {
       <Panel/>
     </main>
     if @is_choosing { <House on.close={@is_choosing = false}/> }
+    if @is_browsing { <AlbumDialog on.close={@is_browsing = false}/> }
     if @is_learning { <Help on.close={@is_learning = false}/> }
     <tooltips.Tooltips/>
   </div>

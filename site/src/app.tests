@@ -22,3 +22,11 @@ test "nothing that's clicked or typed at random breaks the page" {
   set_time_limit(120s)
   open_tab("/").run_random_steps(120)
 }
+
+test "the masthead fits a window of any width" {
+  tab = open_tab("/")
+  for width in [320, 481, 897, 961] {
+    tab.resize(width, 740)
+    expect not tab.overflows_horizontally(css(".masthead"))
+  }
+}

@@ -113,3 +113,12 @@
 
   .tile[aria-current="true"] { outline-width: 3px }
 }
+
+/* A plate leaves room for its dialog's heading and caption. */
+.floor.plate { width: min(100%, max(21rem, (100dvh - 13rem) * var(--columns) / var(--rows))); box-shadow: none }
+.plate .tile { cursor: auto }
+
+@media (max-width: 30rem) {
+  .floor.plate { width: auto; margin-inline: -1rem }
+  .plate .word { padding-inline: 0.15em; letter-spacing: 0.02em }
+}

@@ -4,7 +4,8 @@ import ./creature { Picture }
 import ./floor { Outlook, Spot }
 import ./game
 import ./keys
-import ./puzzle { fish_spot }
+import ./ladder { Scale }
+import ./puzzle { Puzzle, fish_spot }
 import ./words
 
 pub view Board() {
@@ -20,6 +21,22 @@ pub view Board() {
     on.keydown={keys.press_on_floor(event)}
   >
     for spot in @shape.spots() key (spot.row, spot.column) { <Tile spot={spot}/> }
+  </div>
+}
+
+// A floor that's only to be looked at.
+pub view Plate(puzzle: Puzzle) {
+  live shape = puzzle.floor.shape
+  live scale = Scale(puzzle.fish(), puzzle.bird())
+
+  <div class="floor plate" style.--rows="{@shape.rows}" style.--columns="{@shape.columns}">
+    for spot in @shape.spots() key (spot.row, spot.column) {
+      <div class="tile" class.fixed={puzzle.fixed.has(spot)}>
+        if puzzle.floor.tiles.get(spot) is some(word) {
+          <Face word={word} percent_bird={@scale.place(word)?.percent_bird()}/>
+        }
+      </div>
+    }
   </div>
 }
 
@@ -44,7 +61,7 @@ view Tile(spot: Spot) {
     <span class="sr-only">
       "Row {spot.row + 1}, column {spot.column + 1}{if @is_fixed { ", fixed" } else { "" }}: "
     </span>
-    if @word is some(word) { <Face word={word} key={word}/> } else { <Bed spot={spot}/> }
+    if @word is some(word) { <Face word={word} percent_bird={game.scale.place(word)?.percent_bird()} key={word}/> } else { <Bed spot={spot}/> }
     if @is_selected and not game.draft.is_empty() { <Draft/> }
   </button>
 }
@@ -59,9 +76,9 @@ view Draft() {
   </span>
 }
 
-view Face(word: Str) {
+view Face(word: Str, percent_bird: Int?) {
   <span class="face">
-    <Picture percent_bird={game.scale.place(word)?.percent_bird()}/>
+    <Picture percent_bird={percent_bird}/>
     <span class="word">{word}</span>
   </span>
 }

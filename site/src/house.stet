@@ -40,7 +40,7 @@ view RoomCard(room: Room, ...button) {
     <Miniature puzzle={@puzzle}/>
     <b>{room.title}</b>
     <small>
-      if room == :courtyard { "Endless new floors" } else { "{@puzzle.fish()} to {@puzzle.bird()}" }
+      if room == :courtyard { "Endless new floors" } else { {phrases.ends(@puzzle)} }
     </small>
     <small class="tally" class.done={@puzzle.floor.is_complete()}>
       {phrases.progress(@puzzle)}
@@ -51,7 +51,7 @@ view RoomCard(room: Room, ...button) {
   </button>
 }
 
-view Miniature(puzzle: Puzzle) {
+pub view Miniature(puzzle: Puzzle) {
   live scale = Scale(puzzle.fish(), puzzle.bird())
 
   <span class="plinth">

@@ -18,3 +18,4 @@
 .relief circle { fill: var(--ink); stroke: none }
 
 .award { display: inline-flex; align-items: center; gap: 0.4em; text-align: start }
+.hints { display: inline-block }

@@ -35,6 +35,6 @@ pub view Medallion(medal: Medal) {
 pub view Award(help: Help) {
   <span class="award">
     <Medallion medal={help.medal()}/>
-    <span><b>{help.medal().title}</b> ", {phrases.hints_taken(help)}"</span>
+    <span><b>{help.medal().title}</b> ", " <span class="hints">{phrases.hints_taken(help)}</span></span>
   </span>
 }

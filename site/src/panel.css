@@ -13,7 +13,7 @@
 .progress p { display: flex; justify-content: space-between; margin: 0; color: var(--muted-foreground) }
 .progress progress { width: 100% }
 
-.standing { display: flex; align-items: center; gap: 0.5rem; margin: -0.25rem 0 0 }
+.standing { display: flex; align-items: center; gap: 0.5rem; margin: -0.25rem 0 }
 .standing > span { margin-inline-start: auto; color: var(--muted-foreground) }
 
 .recut { display: flex; align-items: center; gap: 0.35rem }
@@ -31,6 +31,6 @@
   .progress h2 { font-size: 1.15rem }
   .progress p { justify-content: end }
   .progress p span:first-child, .progress progress { display: none }
-  .standing { --medal-size: 1.5rem }
+  .standing { --medal-size: 1.5rem; margin: 0 }
   .tools { margin: 0; padding-bottom: 0.5rem }
 }

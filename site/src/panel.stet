@@ -13,11 +13,12 @@ import ./saves
 pub view Panel() {
   <div class="panel">
     <Progress/>
-    if not game.is_finished { <Standing/> }
     if game.room == :courtyard { <Recut/> }
     <Tools/>
     if Finish.of(game.room, game.current, game.attempt.help) is some(finish) {
       <Finale finish={finish}/>
+    } else {
+      <Standing/>
     }
     <Bench/>
     <Footnote/>

@@ -59,6 +59,8 @@ pub fn whereabouts(place: Place?, fish: Str, bird: Str) -> Text {
   "{steps(from_fish)} from {fish}, and {from_bird} from {bird}."
 }
 
+pub fn ends(puzzle: Puzzle) -> Text { "{puzzle.fish()} to {puzzle.bird()}" }
+
 pub fn progress(puzzle: Puzzle) -> Text {
   (laid, left) = (puzzle.laid_spots().size, puzzle.floor.empty_spots().size)
   if left == 0 { "Finished" } else { "{laid} of {laid + left} laid" }

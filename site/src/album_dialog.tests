@@ -1,0 +1,154 @@
+import json
+import test_tabs { BrowserTab, css, open_blank_tab, open_tab, wait }
+import ./album { Album }
+import ./helpers {
+  award, enter, fill, finish_a, flip_offer, lay, pantry_finish, shown, standing, unheard_by,
+}
+import ./medals { Help, no_help, unrecorded }
+import ./puzzle { Puzzle }
+
+with test_tabs
+
+const album_key = "fish-to-fowl-album"
+
+fn solved(room: Room, take puzzle: Puzzle, help: Help) -> Finish {
+  puzzle.resume(copy puzzle.answer)
+  Finish.of(room, puzzle, help) else panic("its arrangement finishes it")
+}
+
+fn tab_with(finishes: [Finish]) -> BrowserTab {
+  var album = Album()
+  for finish in finishes { album.add(finish) }
+  tab = open_blank_tab()
+  tab.store(:local, album_key, json.encode(album))
+  tab.visit("/")
+  tab
+}
+
+// The cards that have a finish, each with its name, its ends or its size, and its merits.
+fn cards(tab: BrowserTab) -> List<Text> {
+  tab.texts(css(".page-card:not(.blank) :is(.open b, small, .award)"))
+    .chunks(4)
+    .map(it => it.join(" | "))
+}
+
+fn card(name: Str) -> Text { css(".page-card[aria-label*='{name}'] .open") }
+
+test "an empty album has a blank place for each of the nine rooms" {
+  tab = open_tab("/")
+  tab.click("Album")
+  expect tab.texts(css(".blank b")) == Room.all[..9].map(room => Text(room.title))
+  expect cards(tab).is_empty() and tab.is_visible("Every floor that you finish there is kept.")
+  expect tab.stored_keys(:local).is_empty()
+}
+
+test "the rooms come in order, and then the courtyard's floors from the last one added" {
+  tab = tab_with([
+    solved(:courtyard, Room.courtyard.puzzle(), Help { ..no_help, used_offer: true }),
+    solved(:porch, Room.porch.puzzle(), unrecorded),
+    solved(:courtyard, Room.pantry.puzzle(), Help { ..no_help, hints: 2 }),
+    solved(:doorstep, Room.doorstep.puzzle(), no_help),
+  ])
+
+  tab.click("Album")
+  expect cards(tab) == [
+    "The Doorstep | BASS to DUCK | Gold, 0 hints | 7 different words",
+    "The Porch | SOLE to ROOK | Bronze, help not recorded | 12 different words",
+    "CARP to HAWK | 3 by 4 | Bronze, 2 hints | 10 different words",
+    "SHAD to TEAL | 4 by 4 | Silver, 0 hints | 15 different words",
+  ]
+  expect tab.texts(css(".page-card:nth-child(2).blank b")) == ["The Pantry"]
+  expect tab.count(css("[aria-label^='The Porch'] .picture")) == 16
+}
+
+test "an entry opens by keyboard to show its words and its own creatures, and nothing changes" {
+  tab = tab_with([solved(:pantry, Room.pantry.puzzle(), no_help)])
+  lay(tab, 2, 1, "bask")
+  tab.type("Word", "bu")
+  before = (tab.screen(), tab.stored(:local, "fish-to-fowl"), tab.stored(:local, album_key))
+  tab.press_in("Album", "enter")
+  for key in ["tab", "enter", "?", "backspace", "x", "control+z"] { tab.press(key) }
+  expect tab.texts(css(".plate .word")).join(" ") == pantry_finish.join(" ")
+  expect tab.texts(css(".plate .fixed .word")) == ["HARD", "HAWK", "HARD", "CARP"]
+  expect tab.attribute(css(".plate > :nth-child(9) .ground"), "fill") == "#143a66ff"
+  expect tab.attribute(css(".plate > :nth-child(4) .ground"), "fill") == "#fde7b5ff"
+  tab.press("escape")
+  expect tab.is_focused(card("Pantry"))
+  tab.press("escape")
+  expect tab.is_focused("Album")
+  expect (tab.screen(), tab.stored(:local, "fish-to-fowl"), tab.stored(:local, album_key)) == before
+}
+
+test "each tab's album has the other's finishes, whether or not it heard of them" {
+  set_time_limit(120s)
+  (first, second) = (open_tab("/"), open_tab("/"))
+  fill(second, finish_a)
+  wait(1s)
+  if each(false, true) {
+    enter(first, "pantry")
+    fill(first, pantry_finish)
+  } else {
+    unheard_by(first, other => {
+      enter(other, "pantry")
+      fill(other, pantry_finish)
+    })
+  }
+
+  for tab in [first, second] {
+    tab.click("Album")
+    expect tab.texts(css(".open b")) == ["The Doorstep", "The Pantry"]
+  }
+}
+
+test "an entry with a word changed leaves a blank place, and costs nothing else" {
+  tab = tab_with([Room.doorstep, Room.pantry].map(room => solved(room, room.puzzle(), no_help)))
+  tab.click("Hint")
+  tab.press("enter")
+  before = shown(tab)
+  tab.store(
+    :local,
+    album_key,
+    (tab.stored(:local, album_key) else "").replace("BACK BUCK", "FISH BUCK"),
+  )
+  tab.reload()
+  expect shown(tab) == before and standing(tab) == "Bronze in reach, 1 hint"
+  tab.click("Album")
+  expect tab.texts(css(".blank:first-child b")) == ["The Doorstep"]
+  expect cards(tab) == ["The Pantry | CARP to HAWK | Gold, 0 hints | 10 different words"]
+}
+
+test "the album and its largest floor fit a phone, with every word inside its tile" {
+  tab = tab_with([solved(:great_hall, Room.great_hall.puzzle(), unrecorded)])
+  tab.resize(each(320, 360), 740)
+  expect not tab.overflows_horizontally(css("html"))
+  tab.click("Album")
+  expect not tab.overflows_horizontally(css("dialog, .page-card"))
+  tab.click(card("Great Hall"))
+  expect not tab.overflows_horizontally(css("dialog"))
+  tiles = tab.bounding_boxes(css(".plate .tile"))
+  for at, word in tab.bounding_boxes(css(".plate .word")) { expect word.width <= tiles[at].width }
+}
+
+test "of 200 floors only a few are drawn, and the keyboard and the wheel reach the rest" {
+  set_time_limit(120s)
+
+  // Each fixes a different choice of the first floor's tiles. The last one added has 200 hints.
+  arrangement = Room.courtyard.puzzle().answer
+  spots = arrangement.shape.spots()[4..12]
+  tab = tab_with(List.filled_by(200, number => {
+    kept = spots.filter(spot => (number >> (spot.row * 4 + spot.column - 4)) & 1 == 1)
+    puzzle = Puzzle.cut(arrangement, kept) else panic("it's a room's arrangement")
+    solved(:courtyard, puzzle, Help { ..no_help, hints: number + 1 })
+  }))
+
+  tab.click("Album")
+  expect tab.is_visible("200 floors") and tab.count(css(".open")) <= 30
+  for _ in 0..40 { tab.press("tab") }
+  tab.press("enter")
+  expect tab.texts(css(".caption .award")) == ["Bronze, 161 hints"]
+  tab.press("escape")
+  tab.scroll_by(css("dialog"), 0.0, 100_000.0)
+  wait(1s)
+  expect tab.texts(css(".page-card .award")).last() == "Bronze, 1 hint"
+  expect tab.bounding_box("Close").y > 0.0
+}
