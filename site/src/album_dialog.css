@@ -18,6 +18,8 @@ small { color: var(--muted-foreground) }
 .open b, .blank b { font: 700 1.05rem var(--font-heading) }
 .open { display: grid; gap: 0.1rem; justify-items: center; width: 100%; height: auto; padding: 0.35rem 0; border-radius: 7px; white-space: normal; cursor: zoom-in }
 .open:hover { background: var(--plaster) }
+.page-card > small { margin-bottom: 0.35rem }
+.page-card .again { margin-top: auto }
 
 .blank { justify-content: center; min-height: 6rem; padding: 0.25rem; border: 2px dashed var(--rule) }
 

@@ -1,7 +1,9 @@
 // The album, as it's shown: a card for each finish, which opens to show its words.
+import icons { Icon }
 import viewport
 import ./board { Plate }
 import ./finish { Finish }
+import ./game
 import ./house { Miniature }
 import ./medallion { Award }
 import ./phrases
@@ -19,12 +21,17 @@ pub view AlbumDialog(on.close) {
   live columns = (viewport.width / card_width).clamp(2, 5)
   live courtyard = saves.album.courtyard()
 
+  fn play(finish: Finish) {
+    game.play_again(finish)
+    on.close()
+  }
+
   <TitledDialog title="Album" width_rem={62} on.close={on.close()}>
     <section aria-label="The nine rooms" style.--across="{@columns}">
       <div class="shelf">
         for room in Room.all if room != :courtyard {
           if saves.album.best(room.name) is some(finish) {
-            <Card finish={finish} on.open={@opened_place = finish.place()}/>
+            <Card finish={finish} on.open={@opened_place = finish.place()} on.play={play(finish)}/>
           } else {
             <Blank room={room}/>
           }
@@ -36,23 +43,25 @@ pub view AlbumDialog(on.close) {
       if @courtyard.is_empty() {
         <p class="muted">"Every floor that you finish there is kept."</p>
       }
-      for row in 0..@courtyard.size.ceil_div(@columns) row_height 290 {
+      for row in 0..@courtyard.size.ceil_div(@columns) row_height 320 {
         <div class="shelf">
           for finish in @courtyard[row * @columns..min((row + 1) * @columns, @courtyard.size)]
               key finish.place() {
-            <Card finish={finish} on.open={@opened_place = finish.place()}/>
+            <Card finish={finish} on.open={@opened_place = finish.place()} on.play={play(finish)}/>
           }
         </div>
       }
     </section>
   </TitledDialog>
   if @opened_place is some(place) and saves.album.best(place) is some(finish) {
-    <CloseUp finish={finish} on.close={@opened_place = none}/>
+    <CloseUp finish={finish} on.close={@opened_place = none} on.play={play(finish)}/>
   }
 }
 
-view Card(finish: Finish, on.open) {
-  <article class="page-card" aria-label="{finish.room.title}, {phrases.ends(finish.puzzle)}">
+fn name_of(finish: Finish) -> Text { "{finish.room.title}, {phrases.ends(finish.puzzle)}" }
+
+view Card(finish: Finish, on.open, on.play) {
+  <article class="page-card" aria-label={name_of(finish)}>
     <button type="button" class="plain open" aria-haspopup="dialog" on.click={on.open()}>
       <Miniature puzzle={finish.puzzle}/>
       if finish.room == :courtyard {
@@ -64,6 +73,7 @@ view Card(finish: Finish, on.open) {
       }
     </button>
     <Merits finish={finish}/>
+    <PlayAgain finish={finish} on.click={on.play()}/>
   </article>
 }
 
@@ -79,13 +89,19 @@ view Merits(finish: Finish) {
   <small>{phrases.different_words(finish)}</small>
 }
 
-view CloseUp(finish: Finish, on.close) {
-  <TitledDialog
-    title="{finish.room.title}, {phrases.ends(finish.puzzle)}"
-    width_rem={44}
-    on.close={on.close()}
-  >
+view PlayAgain(finish: Finish, ...button) {
+  <button type="button" class="small again" aria-label="Play again: {name_of(finish)}" ...>
+    <Icon name={icons.rotate_ccw}/>
+    "Play again"
+  </button>
+}
+
+view CloseUp(finish: Finish, on.close, on.play) {
+  <TitledDialog title={name_of(finish)} width_rem={44} on.close={on.close()}>
     <Plate puzzle={finish.puzzle}/>
-    <footer class="caption"><Merits finish={finish}/></footer>
+    <footer class="caption">
+      <Merits finish={finish}/>
+      <PlayAgain finish={finish} on.click={on.play()}/>
+    </footer>
   </TitledDialog>
 }

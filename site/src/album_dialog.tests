@@ -1,9 +1,7 @@
 import json
 import test_tabs { BrowserTab, css, open_blank_tab, open_tab, wait }
 import ./album { Album }
-import ./helpers {
-  award, enter, fill, finish_a, flip_offer, lay, pantry_finish, shown, standing, unheard_by,
-}
+import ./helpers { enter, fill, finish_a, lay, pantry_finish, shown, standing, unheard_by }
 import ./medals { Help, no_help, unrecorded }
 import ./puzzle { Puzzle }
 
@@ -143,7 +141,7 @@ test "of 200 floors only a few are drawn, and the keyboard and the wheel reach t
 
   tab.click("Album")
   expect tab.is_visible("200 floors") and tab.count(css(".open")) <= 30
-  for _ in 0..40 { tab.press("tab") }
+  for _ in 0..79 { tab.press("tab") }
   tab.press("enter")
   expect tab.texts(css(".caption .award")) == ["Bronze, 161 hints"]
   tab.press("escape")
@@ -151,4 +149,61 @@ test "of 200 floors only a few are drawn, and the keyboard and the wheel reach t
   wait(1s)
   expect tab.texts(css(".page-card .award")).last() == "Bronze, 1 hint"
   expect tab.bounding_box("Close").y > 0.0
+}
+
+test "Play again sets out a courtyard floor, and one Undo brings back what the room had" {
+  set_time_limit(120s)
+  rows: List<Text> = [
+    "SEAT SEAR TEAR TEAL",
+    "SCAT SCAR SEAR SEAL",
+    "SCAD SCAM SEAM SEAS",
+    "SHAD SHAM SPAM SPAS",
+  ]
+  tab = open_tab("/")
+  enter(tab, "courtyard")
+  fresh = shown(tab)
+  fill(tab, rows)
+  tab.click("Large")
+  tab.click("Hint")
+  tab.press("enter")
+  large = shown(tab)
+  enter(tab, "porch")
+  tab.click("Album")
+  tab.click("Play again: The Courtyard, SHAD to TEAL")
+  expect tab.texts(css(".progress :is(h2, span)"))
+    == ["The Courtyard", "SHAD to TEAL", "0 of 11 laid"]
+  expect shown(tab) == fresh and standing(tab) == "Gold in reach, 0 hints"
+  tab.click("Undo")
+  expect shown(tab) == large and standing(tab) == "Bronze in reach, 1 hint"
+  expect tab.is_visible("1 of 26 laid") and tab.is_disabled("Undo")
+  tab.click("Redo")
+  fill(tab, rows)
+  tab.click("Album")
+  expect cards(tab) == ["SHAD to TEAL | 4 by 4 | Silver, 0 hints | 15 different words"]
+}
+
+test "Play again from an opened entry keeps this room's Undo, and leaves the keys working" {
+  tab = tab_with([solved(:doorstep, Room.doorstep.puzzle(), no_help)])
+  lay(tab, 2, 1, "bask")
+  tab.click("Album")
+  tab.click(card("Doorstep"))
+  for key in ["tab", "enter"] { tab.press(key) }
+  expect tab.count(css("dialog")) == 0 and tab.is_visible("0 of 6 laid")
+  tab.press("control+z")
+  expect tab.is_visible("1 of 6 laid") and standing(tab) == "Silver in reach, 0 hints"
+  expect tab.is_enabled("Undo")
+}
+
+test "Undo after Play again brings back work that this tab hadn't heard of" {
+  tab = tab_with([solved(:pantry, Room.pantry.puzzle(), no_help)])
+  tab.click("Album")
+  unheard_by(tab, other => {
+    enter(other, "pantry")
+    other.click("Hint")
+    other.press("enter")
+  })
+
+  tab.click("Play again: The Pantry, CARP to HAWK")
+  tab.click("Undo")
+  expect tab.is_visible("1 of 8 laid") and standing(tab) == "Bronze in reach, 1 hint"
 }

@@ -61,7 +61,11 @@ view Tile(spot: Spot) {
     <span class="sr-only">
       "Row {spot.row + 1}, column {spot.column + 1}{if @is_fixed { ", fixed" } else { "" }}: "
     </span>
-    if @word is some(word) { <Face word={word} percent_bird={game.scale.place(word)?.percent_bird()} key={word}/> } else { <Bed spot={spot}/> }
+    if @word is some(word) {
+      <Face word={word} percent_bird={game.scale.place(word)?.percent_bird()} key={word}/>
+    } else {
+      <Bed spot={spot}/>
+    }
     if @is_selected and not game.draft.is_empty() { <Draft/> }
   </button>
 }

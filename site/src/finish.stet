@@ -29,17 +29,18 @@ pub fn Finish.beats(self, other: Finish) -> Bool {
   spec medal = Int(@help.medal())
   spec other_medal = Int(other.help.medal())
   spec is_wordier = @different_words() > other.different_words()
-  claim result == if not @help.is_recorded {
-    not other.help.is_recorded and is_wordier
-  } else if not other.help.is_recorded {
-    true
-  } else if medal != other_medal {
-    medal < other_medal
-  } else if @help.hints != other.help.hints {
-    @help.hints < other.help.hints
-  } else {
-    is_wordier
-  }
+  claim result
+    == if not @help.is_recorded {
+      not other.help.is_recorded and is_wordier
+    } else if not other.help.is_recorded {
+      true
+    } else if medal != other_medal {
+      medal < other_medal
+    } else if @help.hints != other.help.hints {
+      @help.hints < other.help.hints
+    } else {
+      is_wordier
+    }
 
   @rank() < other.rank()
 }

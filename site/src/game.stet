@@ -1,8 +1,9 @@
 // The puzzle that's being played, and the moves that change it.
-import extra/undo
 import page
+import extra/undo
 import ./attempt { Attempt }
 import ./cutter { Extent }
+import ./finish { Finish }
 import ./floor { Floor, Spot }
 import ./hints
 import ./ladder { Scale }
@@ -55,8 +56,8 @@ pub fn set_draft(typed: Str) {
   @complaint = if is_refused { phrases.why_refused(:fixed, letters) } else { "" }
 }
 
-// Reads the save again, and complains if the player was looking at an older floor. Help that another
-// tab has taken is no reason to.
+// Reads the save again, and complains if the player was looking at an older floor. Help that
+// another tab has taken is no reason to.
 fn confirm_floor() -> Bool {
   seen = copy @attempt
   saves.read_again()
@@ -76,11 +77,15 @@ fn play(move: fn() -> Spot?) {
 pub fn enter(next_room: Room) {
   if next_room == @room { return }
   play(() => {
-    @room = next_room
-    @attempt = saves.attempt_in(next_room)
-    @history.clear()
+    walk_to(next_room)
     @current.first_spot()
   })
+}
+
+fn walk_to(next_room: Room) {
+  @room = next_room
+  @attempt = saves.attempt_in(next_room)
+  @history.clear()
 }
 
 // Another tab has saved.
@@ -149,6 +154,13 @@ pub fn start_over() { play(() => set_out(@current)) }
 
 pub fn cut_new_floor(extent: Extent) {
   play(() => set_out(cutter.new_puzzle(extent, Random.below(1_000_000_000))))
+}
+
+pub fn play_again(finish: Finish) {
+  play(() => {
+    if finish.room != @room { walk_to(finish.room) }
+    set_out(finish.puzzle)
+  })
 }
 
 pub fn step_back() { step(() => @history.undo(edit @attempt)) }

@@ -31,7 +31,9 @@ pub fn hold(tab: BrowserTab, key: Str) {
 }
 
 // The medal in reach and the hints taken.
-pub fn standing(tab: BrowserTab) -> Text { tab.texts(css(".standing b, .standing span")).join(", ") }
+pub fn standing(tab: BrowserTab) -> Text {
+  tab.texts(css(".standing b, .standing span")).join(", ")
+}
 
 pub fn flip_offer(tab: BrowserTab) { tab.click("Show the words that fit") }
 
@@ -84,5 +86,7 @@ pub fn medals(tab: BrowserTab) -> List<Text> {
 }
 
 pub const pantry_finish: List<Text> = [
-  "HARP HARD HARK HAWK", "WARP WARD HARD HARK", "CARP CARD LARD LARK",
+  "HARP HARD HARK HAWK",
+  "WARP WARD HARD HARK",
+  "CARP CARD LARD LARK",
 ]

@@ -16,7 +16,10 @@ pub view Medallion(medal: Medal) {
   }
 
   <svg class="medallion {medal.name}" viewBox="0 0 100 100" aria-hidden="true">
-    <path class="ribbon" d="M 22 60 L 5 92 L 22 89 L 30 99 L 50 62 L 70 99 L 78 89 L 95 92 L 78 60 Z"/>
+    <path
+      class="ribbon"
+      d="M 22 60 L 5 92 L 22 89 L 30 99 L 50 62 L 70 99 L 78 89 L 95 92 L 78 60 Z"
+    />
     <circle class="rim" cx="50" cy="45" r="43"/>
     <circle class="field" cx="50" cy="45" r="35"/>
     <g class="relief" transform="translate(18 15) scale(0.68)">
@@ -35,6 +38,8 @@ pub view Medallion(medal: Medal) {
 pub view Award(help: Help) {
   <span class="award">
     <Medallion medal={help.medal()}/>
-    <span><b>{help.medal().title}</b> ", " <span class="hints">{phrases.hints_taken(help)}</span></span>
+    <span>
+      <b>{help.medal().title}</b> ", " <span class="hints">{phrases.hints_taken(help)}</span>
+    </span>
   </span>
 }
