@@ -26,9 +26,11 @@ pub fn Album.new() -> Album { Album {} }
 
 // Reads each entry by itself, so one of the wrong type is dropped and the rest are kept.
 pub fn Album.read(text: Str) -> Album? {
-  document = json.parse(text) catch _ { return none }
+  document = json.parse_with(text, json.Options { allow_duplicates: true }) catch _ { return none }
   var entries = Map<Text, Entry>()
   for member in try document.at("entries").as_object() {
+    // A damaged name may be another entry's.
+    if entries.get(member.name)?.finish(member.name) is not none { continue }
     entries[member.name] = member.value.decode<Entry>() catch _ { continue }
   }
 

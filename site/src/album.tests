@@ -123,3 +123,14 @@ test "a true finish of one floor is no entry for another" {
     expect album.best(place) is none and album.courtyard().is_empty()
   }
 }
+
+test "an entry that's been given another's name doesn't cost that one its place" {
+  var album = Album()
+  for room in [Room.doorstep, Room.pantry] {
+    album.add(finish_of(room, room.puzzle(), room.puzzle().answer.write(), no_help))
+  }
+
+  (lost, kept) = each(("doorstep", "pantry"), ("pantry", "doorstep"))
+  salvaged = Album.read(json.encode(album).replace(lost, kept)) else panic("it's still an album")
+  expect salvaged.best(lost) is none and shown_at(salvaged, kept) == shown_at(album, kept)
+}
