@@ -4,6 +4,8 @@ A word ladder spread over a whole floor. A fish word is fixed in the bottom left
 
 Choose a tile, and then type a word or pick one of those on offer. For a harder game, turn the offer off. **Hint** says whether your floor can still be finished, and points to a word to lay or a tile to lift. There are nine rooms, from 3 by 3 to 6 by 6, and a courtyard that cuts as many new floors as you like. Your work is kept in the browser.
 
+Each finish earns a medal, by how little help it took. The **Album** keeps your best finish of every floor, and lets you play it again.
+
     stet run --watch    # serves it at http://127.0.0.1:8080
     stet test           # needs Node 22.15 or later, and Chromium
     stet prove
@@ -46,7 +48,8 @@ The brief leaves these open, and this is what was decided.
 - The nine rooms come first, in order. Courtyard floors follow, with the last one added first. A better finish of a floor doesn't move it.
 - Play again goes to an entry's room and sets out that floor with only its fixed tiles. One Undo brings back what the room had.
 - A floor that's lying finished in any room enters the album when the page opens, which is how an older save's get there.
-- An entry that's damaged, or isn't a true finish of its floor, is dropped and costs nothing else. The album is saved apart from the rooms, so a tab that still runs an older page can't erase it.
+- An entry that's damaged, or isn't a true finish of its floor, is dropped and costs nothing else. The album is saved apart from the rooms, so a tab that still runs an older page can't erase it. If its text isn't JSON at all, it starts again from the floors that are lying finished.
+- The finish says that the album kept it whenever the album has the same words with as good a result, even from an earlier attempt.
 
 ## What's proved
 These hold for every floor and every move, in the code that the page runs. They're about calls that return, so they don't show that the page never panics or that a search ends.
@@ -70,6 +73,14 @@ These hold for every floor and every move, in the code that the page runs. They'
 - A hint never says to lift a fixed tile, or one that matches the arrangement.
 - Given the floor that the last hint led toward, a hint keeps to it for as long as your tiles do. That the page remembers that floor is only tested.
 
+**Medals and the album**
+- Gold is earned exactly when there was no help, and silver exactly when the offer was the only help. Any hint, or help that wasn't recorded, earns bronze. More help never earns a better medal.
+- A new attempt has only its fixed tiles and no help, and a hint adds exactly one. None of an attempt's own operations takes help back, and when it meets another moment of itself, it takes on that one's help too. That the page counts each hint and offer, and does this at each Undo, Redo and change in another tab, is only tested. So rule 5 as a whole is only tested.
+- An attempt that's resumed with no record of its help has it marked as not recorded exactly when a word of yours is down.
+- One finish beats another exactly as the rules above say, given their counts of different words. The counting is only tested.
+- Adding a finish leaves its floor in the album, and changes no other entry. What was there stays unless it's beaten, so no floor is lost or gets a worse finish. That a better finish does replace a worse one, and which floors count as the same, are only tested. That an entry can be read back is checked on every call.
+- Whatever the save holds, every finish that the album gives out is complete, keeps rules 1 and 2, and has its puzzle's fixed words. That a room's entry is read against that room's own puzzle is only tested.
+
 ## What's only tested
 - The ladder distances, from every fish and every bird to every word, and the drawings that are made from them.
 - That a floor changes gradually. For every pair of ends that are four or more steps apart, and every two words that may be neighbors, the creatures differ by at most a quarter. The order in which the search tries words, which keeps a floor even, is tested on examples.
@@ -77,6 +88,8 @@ These hold for every floor and every move, in the code that the page runs. They'
 - That the tile to lift is in the way, so that some of your other tiles could be finished without it and not with it. If a search gives up, a hint may name one that isn't.
 - That the built-in rooms can be read, that the courtyard always finds a new floor, and how many tiles it fixes and where.
 - All that the page shows and does, since the proofs stop at the functions that it calls: which ends the creatures are drawn from, the marks and counts, a hint's sentence, the keys, Undo, saving, two tabs at once, damaged saves and a phone's screen. The marks are compared with a plain model over a run of random moves.
+- That every finish reaches the saved album, from any tab or an older save, and the album's order and Play again. Two tabs' medals and album are compared with a plain model over runs of random moves. A browser has no lock on its storage, so if two tabs save within a few milliseconds, one save can be lost.
+- That the album draws only the rows near the screen. Its speed was measured by hand: with all nine rooms and 200 Large floors, it opens in 0.2 to 0.5 s, or just under a second on a phone's screen with the processor slowed fourfold. A move takes as long as with an empty album.
 
 ## The code
 It's all in site/src.
@@ -84,10 +97,11 @@ It's all in site/src.
 | Files | What they have |
 |-|-|
 | words, floor, puzzle, fairness | The rules and their proofs |
+| medals, attempt, finish, album | Help, medals and the best finishes, with their proofs |
 | rooms, cutter, solver, hints | The built-in floors, new floors, the search and the advice |
 | proofs/solver | Why the search's dead ends are real |
 | ladder, anatomy, glaze, creature | From a word's distances to its picture |
 | game, saves, keys | The page's state |
-| app, board, panel, bench, finale, house, help, titled_dialog, phrases | The views, and their sentences |
+| app, board, panel, bench, finale, house, help, album_dialog, medallion, titled_dialog, phrases | The views, and their sentences |
 
-The page uses Stet's look, icons, dialog, combobox, shortcuts, tooltips and extra/undo. It leaves out toasts, since a refusal or a hint should stay beside the word that it's about. It leaves out list_keys, which moves along one axis where the floor has two, and extra/zoomable, since the largest floor fits a phone.
+The page uses Stet's look, icons, dialog, combobox, shortcuts, tooltips and extra/undo. It leaves out toasts, since a refusal or a hint should stay beside the word that it's about. It leaves out list_keys, which moves along one axis where the floor has two, and extra/zoomable, since the largest floor fits a phone, in the album too. The album is a gallery in a fixed order, with no columns to sort or filter, so it leaves out extra/data_table and uses a loop's `row_height`.
