@@ -2,7 +2,7 @@
 
 A word ladder spread over a whole floor. A fish word is fixed in the bottom left corner, a bird word in the top right, and a few more between them. You fill the rest, so that each tile is one letter from every tile that it borders. Each word's creature is drawn by its distance from the two ends, so a finished floor shows fins turning into wings.
 
-Choose a tile, and then type a word or pick one of those on offer. For a harder game, turn the offer off. **Hint** says whether your floor can still be finished, and points to a word to lay or a tile to lift. There are nine rooms, from 3 by 3 to 6 by 6, and a courtyard that cuts as many new floors as you like. Your work is kept in the browser.
+Choose a tile, and then type a word or pick one of those on offer. For a harder game, turn the offer off. **Hint** says whether your floor can still be finished, and points to a word to lay or a tile to lift. **Fill singles** lays the word on each tile that says "1 word fits". There are nine rooms, from 3 by 3 to 6 by 6, and a courtyard that cuts as many new floors as you like. Your work is kept in the browser.
 
 Each finish earns a medal, by how little help it took. The **Album** keeps your best finish of every floor, and lets you play it again.
 
@@ -13,6 +13,10 @@ Each finish earns a medal, by how little help it took. The **Album** keeps your 
 
 It's written in Stet, whose pages are experimental. It has only been tried in Chromium.
 
+## Questions for the owner
+1. **Should Fill singles cost gold when "Show the words that fit" is off?** It does now. A press gives away words that the player hasn't found, as the offer does, so leaving it free would break rule 5. If it should be free, as the counts are, the golds that it earns would stay in the album for good.
+2. **When two singles can't both be laid, should either be?** Now the first in reading order is, and the other is left empty. Leaving both would mean that a press sometimes lays nothing.
+
 ## The rules
 1. Every pair of filled tiles that share an edge differs in exactly one position.
 2. Every word is on the built-in list, and appears at most twice. Fixed tiles count.
@@ -21,6 +25,8 @@ It's written in Stet, whose pages are experimental. It has only been tried in Ch
 5. A finish never shows less help than its attempt took.
 6. Nothing that you do, in any tab, loses a floor from the album or replaces it with a worse finish.
 7. Every floor in the album is complete, keeps rules 1 and 2, and has its puzzle's fixed words.
+8. A press of Fill singles fills only tiles that said "1 word fits", each with that word, and changes no other tile.
+9. One Undo lifts everything that a press laid, and one Redo puts it all back.
 
 The brief leaves these open, and this is what was decided.
 - A word that would break a rule is refused, with the reason, and is never laid.
@@ -34,10 +40,18 @@ The brief leaves these open, and this is what was decided.
 - The list has 2,232 four-letter words. It was written out for this page and not checked against a dictionary, so it lacks some real ones. A tile can be marked impossible though one of those would fit.
 - Start over and a new cut don't ask first. Undo takes them back, until you reload or leave the room, or another tab moves there.
 
+### Fill singles
+- A single is an empty tile that says "1 word fits". A press, of the button or of !, goes by the counts that are showing, even on a floor that can't be finished. A tile that only then becomes a single waits for the next press. Holding the key is one press. With no single, the button is disabled and the key does nothing.
+- Singles are laid in reading order. One is left empty if its word would now break rule 1 or 2, because it clashes with a single beside it or would be down a third time. That only happens on a floor that already couldn't be finished.
+- A press is one move. The panel says how many tiles it laid, until you select a tile, take a hint or move.
+- It clears typed letters and any hint. If it fills the selected tile, the selection moves on as it does after a word is laid there. Otherwise it stays.
+
 ### Attempts and medals
 - Each room has its own attempt, which tabs share. Start over, a new cut and Play again each begin a new one, with no help taken. Start over works whenever a word is down or help has been taken.
 - Each hint counts one, unless the same hint is still showing. It stops showing when you select a tile or move.
 - The offer is used once a word is laid with "Show the words that fit" on, or the switch is turned on while the room's unfinished floor is showing. Tabs share the switch, so that includes a floor in another window that's on screen. A refused word, Redo, coming into a room with the switch on, and the counts and marks on empty tiles are all free.
+- Fill singles uses the offer too, whether the switch is on or off. It isn't a hint.
+- While gold is in reach and the switch is on, a line under the medal says to turn it off.
 - Lifting, Undo, Redo, reloading and changing rooms never take help back. When Undo or Redo crosses to another attempt, that one returns with all the help that it had.
 - Gold is for no help, silver for the offer but no hint, and bronze for any hint. Every move that leaves the floor complete is a finish.
 - An attempt with your words down and no sound record of its help, as in an older save, earns bronze and shows "help not recorded". It stays that way even if you lift them all.
