@@ -198,6 +198,31 @@ pub fn Floor.outlook(self, spot: Spot) -> Outlook {
   if spare.is_empty() { :used_up(fitting) } else { :open(spare) }
 }
 
+// A single is an empty tile that says "1 word fits". This is its word, or none for any other tile.
+pub fn Floor.single(self, spot: Spot) -> Text? {
+  claim every word: Text {
+    (result == word)
+      == (not @tiles.has(spot)
+        and not @neighbors(spot).is_empty()
+        and @outlook(spot) == :open([word]))
+  }
+
+  // There was nothing to choose: the floor would accept that word, and no other.
+  claim if @shape.has(spot) and result is some(only) {
+    every word: Text { @allows(spot, word) == (word == only) }
+  }
+
+  if @tiles.has(spot) or @neighbors(spot).is_empty() { return none }
+  :open([word]) = @outlook(spot) else return none
+  word
+}
+
+pub fn Floor.has_singles(self) -> Bool {
+  claim result == any spot: Spot { @shape.has(spot) and @single(spot) is not none }
+
+  @shape.spots().any(spot => @single(spot) is not none)
+}
+
 // Reads rows such as "BASS PASS", in which "." is an empty tile. It's none unless they make a
 // rectangle that keeps the rules.
 pub fn Floor.read(rows: [Text]) -> Floor? {

@@ -59,3 +59,22 @@ test "a floor is part of another that has its shape and all of its words" {
   expect not floor_of(["BASS .", ". MASS"]).is_part_of(whole)
   expect not floor_of(["BASS . .", ". . ."]).is_part_of(whole)
 }
+
+test "a single is an empty tile with one word left to take" {
+  floor = floor_of([". . DUCK", ". . .", "BASS . BUSK"])
+  expect floor.has_singles()
+  for spot in floor.shape.spots() {
+    expect floor.single(spot) == if spot == at(2, 1) { some("BASK") } else { none }
+  }
+
+  // DUSK fits too, but it's down twice.
+  expect floor_of(["DUCK . BUSK", ". . .", "DUSK . DUSK"]).single(at(0, 1)) == "BUCK"
+}
+
+test "a tile that's filled, impossible or used up isn't a single" {
+  expect floor_of(["FISH FIST FAST", ". . ."]).single(at(0, 1)) is none
+  expect floor_of(["FISH . FOWL", ". . ."]).single(at(0, 1)) is none
+  expect floor_of(["FISH . FAST", ". . .", "FIST . FIST"]).single(at(0, 1)) is none
+  expect not floor_of([". .", ". ."]).has_singles()
+  expect not floor_of(["BASS PASS", "MASS LASS"]).has_singles()
+}

@@ -111,6 +111,31 @@ pub fn Puzzle.lay(edit self, spot: Spot, word: Str) {
   @floor.lay(spot, word)
 }
 
+// Lays the singles that the floor has now, in reading order. Two of them may clash, or need a
+// word's last use, and then the later one stays empty.
+pub fn Puzzle.fill_singles(edit self) {
+  // A tile is unchanged, unless it was a single and now has that word.
+  claim every spot: Spot {
+    @floor.tiles.get(spot) == old @floor.tiles.get(spot)
+      or ((old @floor).single(spot) is some(word) and @floor.tiles.get(spot) == word)
+  }
+
+  // A single is only left empty if the rules no longer allow its word.
+  claim every spot: Spot {
+    if (old @floor).single(spot) is some(word) and not @floor.tiles.has(spot) {
+      not @floor.allows(spot, word)
+    }
+  }
+
+  claim identical(self, Puzzle { ..old self, floor: @floor })
+
+  before = copy @floor
+  for spot in before.shape.spots() {
+    word = before.single(spot) else continue
+    @lay(spot, word) catch _ { continue }
+  }
+}
+
 pub fn Puzzle.lift(edit self, spot: Spot) {
   claim @fixed.has(spot) or not @floor.tiles.has(spot)
   claim every other: Spot {

@@ -1,4 +1,5 @@
 import ./floor { at, floor_of }
+import ./rooms { Room }
 
 pub fn puzzle_of(plan: List<Text>) -> Puzzle { Puzzle.read(plan) else panic("it breaks the rules") }
 
@@ -52,4 +53,32 @@ test "a saved position is resumed, unless its shape or a fixed tile is different
   puzzle.resume(floor_of([". . DUCK", ". . .", "BASS . ."]))
   puzzle.resume(floor_of([". . DUCK .", ". . . .", "BASS . BUSK ."]))
   expect puzzle.floor == saved
+}
+
+fn after_filling_singles(position: List<Text>) -> List<Text> {
+  var puzzle = doorstep()
+  puzzle.resume(floor_of(position))
+  puzzle.fill_singles()
+  puzzle.floor.write()
+}
+
+test "a tile that only becomes a single during a press waits for the next" {
+  var puzzle = Room.kitchen.puzzle()
+  puzzle.fill_singles()
+  expect puzzle.floor.write()[..2] == [". SLOW . PROW CROW", ". . . PLOW PROW"]
+  puzzle.fill_singles()
+  expect puzzle.laid_spots() == [at(0, 2), at(0, 3), at(1, 4)]
+  expect puzzle.floor.single(at(2, 4)) == "PROP"
+}
+
+// The middle tile's one word is DUCK, and the one below it has only BASK.
+test "of two singles that clash, the first in reading order is laid" {
+  expect after_filling_singles([". DOCK DUCK", ". . DUSK", "BASS . BUSK"])
+    == [". DOCK DUCK", ". DUCK DUSK", "BASS . BUSK"]
+}
+
+// The top left and the middle both have only BUSK, which is down once already.
+test "a single that would be a word's third use is left, and those after it are still laid" {
+  expect after_filling_singles([". DUSK DUCK", "BASK . .", "BASS . BUSK"])
+    == ["BUSK DUSK DUCK", "BASK . .", "BASS BASK BUSK"]
 }
