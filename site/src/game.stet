@@ -30,6 +30,7 @@ pub live fish = @current.fish()
 pub live bird = @current.bird()
 pub live scale = Scale(@fish, @bird)
 pub live is_finished = @current.floor.is_complete()
+pub live has_singles = @current.floor.has_singles()
 
 pub var selected = @current.first_spot()
 
@@ -39,8 +40,10 @@ pub var draft = ""
 // Why the last word was refused.
 pub var complaint = ""
 
-// The latest hint, for as long as its tile stays selected, and the floor that it leads toward.
+// The latest hint, or what Fill singles laid, until a tile is selected or a move is made.
 pub var tip = ""
+
+// The floor that the latest hint leads toward.
 var goal = @current.answer
 
 pub fn select(spot: Spot) {
@@ -135,6 +138,22 @@ pub fn lay(word: Str) {
     if was_offered or saves.shows_words { @attempt.use_offer() }
     @current.next_spot(spot) else spot
   })
+}
+
+// A press gives its words away, so it uses the offer even while the switch is off.
+pub fn fill_singles() {
+  if not @has_singles { return }
+  (spot, before) = (copy @selected, copy @current.floor.tiles)
+  var laid = 0
+  play(() => {
+    @history.change(edit @attempt, it => it.puzzle.fill_singles())
+    @attempt.use_offer()
+    laid = @current.floor.tiles.size - before.size
+    if @current.floor.tiles.has(spot) == before.has(spot) { return spot }
+    @current.next_spot(spot) else spot
+  })
+
+  if laid > 0 { @tip = phrases.tiles_laid(laid) }
 }
 
 pub fn lift(spot: Spot) {

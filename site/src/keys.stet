@@ -2,10 +2,11 @@
 import widgets/shortcuts { Command }
 import ./game
 
-pub type Shortcut = hint | undo | redo
+pub type Shortcut = hint | fill_singles | undo | redo
 
 pub const commands: List<Command<Shortcut>> = [
   Command { id: :hint, label: "Get a hint", keys: "?" },
+  Command { id: :fill_singles, label: "Fill singles", keys: "!" },
   Command { id: :undo, label: "Undo", keys: "mod+z" },
   Command { id: :redo, label: "Redo", keys: "mod+shift+z" },
 ]
@@ -22,6 +23,8 @@ pub fn press_anywhere(event: KeyEvent) {
   if @listener.press(event, commands) is some(shortcut) {
     match shortcut {
       :hint => game.ask_for_hint()
+      :fill_singles if event.repeat or not game.has_singles => return
+      :fill_singles => game.fill_singles()
       :undo => game.step_back()
       :redo => game.step_forward()
     }

@@ -92,7 +92,7 @@ test "a shortcut does nothing while its button is disabled" {
   set_time_limit(120s)
   command = each(commands)
   tab = open_tab("/")
-  if command.id == :hint {
+  if command.id is :hint | :fill_singles {
     for _ in 0..6 { press_all(tab, "? enter") }
   }
 
@@ -100,6 +100,7 @@ test "a shortcut does nothing while its button is disabled" {
   tab.press("b")
   expect tab.is_disabled(match command.id {
     :hint => "Hint"
+    :fill_singles => "Fill singles"
     :undo => "Undo"
     :redo => "Redo"
   })

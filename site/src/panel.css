@@ -19,7 +19,8 @@
 .recut { display: flex; align-items: center; gap: 0.35rem }
 .recut button:first-of-type { margin-inline-start: auto }
 
-.tools { display: flex; gap: 0.25rem; margin-top: -0.25rem; padding-bottom: 0.75rem; border-bottom: 1px solid var(--rule) }
+.tools { display: flex; flex-wrap: wrap; gap: 0.4rem 0.25rem; margin-top: -0.25rem; padding-bottom: 0.75rem; border-bottom: 1px solid var(--rule) }
+.tools > div { display: flex; gap: 0.25rem }
 
 .footnote { display: grid; gap: 0.5rem; padding-top: 1rem; border-top: 1px solid var(--rule) }
 .footnote p { margin: 0; color: var(--muted-foreground) }
@@ -33,4 +34,10 @@
   .progress p span:first-child, .progress progress { display: none }
   .standing { --medal-size: 1.5rem; margin: 0 }
   .tools { margin: 0; padding-bottom: 0.5rem }
+}
+
+/* A phone has room for the tools in one row, if those with words go without their icons. */
+@media (max-width: 30rem) {
+  .tools button:not(.icon) { padding-inline: 0.45rem }
+  .tools button:not(.icon) :global(svg) { display: none }
 }

@@ -14,7 +14,7 @@ pub view Panel() {
   <div class="panel">
     <Progress/>
     if game.room == :courtyard { <Recut/> }
-    <Tools/>
+    <div class="tools"><Aids/><Steps/></div>
     if Finish.of(game.room, game.current, game.attempt.help) is some(finish) {
       <Finale finish={finish}/>
     } else {
@@ -56,8 +56,8 @@ view Recut() {
   </div>
 }
 
-view Tools() {
-  <div class="tools">
+view Aids() {
+  <div>
     <button
       type="button"
       disabled={game.is_finished}
@@ -69,6 +69,23 @@ view Tools() {
       <Icon name={icons.lightbulb}/>
       "Hint"
     </button>
+    <button
+      type="button"
+      data-tip="Uses the offer, so it costs gold"
+      disabled={not game.has_singles}
+      on.click={
+        game.fill_singles()
+        keys.focus_floor()
+      }
+    >
+      <Icon name={icons.wand_sparkles}/>
+      "Fill singles"
+    </button>
+  </div>
+}
+
+view Steps() {
+  <div>
     <button type="button" class="ghost" disabled={not game.can_undo} on.click={game.step_back()}>
       <Icon name={icons.undo_2}/>
       "Undo"

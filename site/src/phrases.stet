@@ -52,6 +52,8 @@ pub fn spell_out(advice: Advice) -> Text {
   }
 }
 
+pub fn tiles_laid(count: Int) -> Text { "Laid {count.with_noun("tile", "tiles")}." }
+
 pub fn whereabouts(place: Place?, fish: Str, bird: Str) -> Text {
   Place { from_fish, from_bird } = place else return "No ladder leads here, so it stays an egg."
   if from_fish == 0 { return "All fish, and {steps(from_bird)} from {bird}." }
