@@ -1,4 +1,4 @@
-import test_tabs { css, open_tab }
+import test_tabs { css, open_blank_tab, open_tab }
 import ./helpers { enter }
 
 with test_tabs
@@ -10,7 +10,9 @@ test "the frieze runs from the sea to the sky" {
 }
 
 test "the largest floor fits a phone, with the words for a tile on the same screen" {
-  tab = open_tab("/")
+  tab = open_blank_tab()
+  if each(false, true) { tab.add_touch_screen() }
+  tab.visit("/")
   tab.resize(360, 740)
   enter(tab, "great_hall")
   expect not tab.overflows_horizontally(css("html"))
@@ -28,5 +30,16 @@ test "the masthead fits a window of any width" {
   for width in [320, 481, 897, 961] {
     tab.resize(width, 740)
     expect not tab.overflows_horizontally(css(".masthead"))
+  }
+}
+
+test "the tools fit a window of any width, with Fill singles beside Hint" {
+  tab = open_blank_tab()
+  if each(false, true) { tab.add_touch_screen() }
+  tab.visit("/")
+  for width in [320, 360, 481, 897] {
+    tab.resize(width, 740)
+    expect not tab.overflows_horizontally(css(".tools"))
+    expect tab.bounding_box("Fill singles").y == tab.bounding_box("Hint").y
   }
 }

@@ -15,6 +15,7 @@
 
 .standing { display: flex; align-items: center; gap: 0.5rem; margin: -0.25rem 0 }
 .standing > span { margin-inline-start: auto; color: var(--muted-foreground) }
+.for-gold { margin: -0.5rem 0 0; color: var(--muted-foreground); font-size: 0.8rem }
 
 .recut { display: flex; align-items: center; gap: 0.35rem }
 .recut button:first-of-type { margin-inline-start: auto }
@@ -33,11 +34,12 @@
   .progress p { justify-content: end }
   .progress p span:first-child, .progress progress { display: none }
   .standing { --medal-size: 1.5rem; margin: 0 }
+  .for-gold { margin-top: -0.4rem }
   .tools { margin: 0; padding-bottom: 0.5rem }
 }
 
 /* A phone has room for the tools in one row, if those with words go without their icons. */
 @media (max-width: 30rem) {
-  .tools button:not(.icon) { padding-inline: 0.45rem }
+  .tools button:not(.icon) { padding-inline: 0.45rem; font-size: 0.875rem }
   .tools button:not(.icon) :global(svg) { display: none }
 }

@@ -43,6 +43,9 @@ view Standing() {
     " "
     <span>{phrases.hints_taken(game.attempt.help)}</span>
   </p>
+  if game.attempt.help.medal() == :gold and saves.shows_words {
+    <p class="for-gold">"For gold, turn off the words that fit before you lay one."</p>
+  }
 }
 
 view Recut() {
