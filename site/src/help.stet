@@ -24,6 +24,11 @@ pub view Help(on.close) {
         <b>"used up"</b> " when each word that fits is already down twice."
       </li>
       <li>"Every floor can be finished, and any way that keeps the rules counts."</li>
+      <li>
+        <b>"Fill singles"</b>
+        " lays the word on each tile that says “1 word fits”, as one move. It looks no further than "
+        "those counts. If two of the words can't both be laid, the later tile stays empty."
+      </li>
     </ul>
     <Metamorphosis/>
     <Medals/>
@@ -44,8 +49,8 @@ view Medals() {
   </ul>
   <p>
     "You use the offer by laying a word while “Show the words that fit” is on, or by turning it on "
-    "over an unfinished floor. So for gold, turn it off before your first word. The counts and marks "
-    "on empty tiles are free."
+    "over an unfinished floor. So for gold, turn it off before your first word. Fill singles uses "
+    "the offer too, even while it's off. The counts and marks on empty tiles are free."
   </p>
   <p>
     "Lifting and Undo don't take help back. Start over, a new cut and Play again each begin a new "

@@ -22,3 +22,14 @@ test "each medal is drawn and explained" {
   ]
   expect tab.count(css(".medals li:first-child .gold, .medals li:last-child .bronze")) == 2
 }
+
+test "Fill singles is explained, with its key and what it costs" {
+  tab = open_tab("/")
+  tab.click("How to play")
+  expect tab.has_text(
+    css("dialog"),
+    "Fill singles lays the word on each tile that says “1 word fits”",
+  )
+  expect tab.has_text(css("dialog"), "Fill singles uses the offer too, even while it's off.")
+  expect tab.texts(css("dialog dt"))[1] == "Fill singles" and tab.texts(css("dialog dd"))[1] == "!"
+}
