@@ -85,6 +85,14 @@ fn plain_mark(tiles: [Text], at: Int) -> Text {
   }
 }
 
+fn plain_choices(tiles: [Text], at: Int) -> List<Text> {
+  beside = words_beside(tiles, at)
+  words.listed.filter(word => {
+    tiles.count(laid => laid == word) < 2
+      and beside.all(other => words.differences(word, other) == 1)
+  })
+}
+
 test "every tile's mark keeps up as words are laid and lifted, and comes back after a reload" {
   set_time_limit(120s)
   tab = open_tab("/")
@@ -96,13 +104,7 @@ test "every tile's mark keeps up as words are laid and lifted, and comes back af
     at = rng.below(12)
     if start[at] != "" { continue }
     if tiles[at] == "" {
-      beside = words_beside(tiles, at)
-      allowed = words.listed.filter(word => {
-        tiles.count(laid => laid == word) < 2
-          and beside.all(other => words.differences(word, other) == 1)
-      })
-
-      tiles[at] = rng.choice(allowed) else continue
+      tiles[at] = rng.choice(plain_choices(tiles, at)) else continue
       lay(tab, at / 4, at % 4, tiles[at])
     } else {
       tiles[at] = ""
@@ -119,4 +121,50 @@ test "every tile's mark keeps up as words are laid and lifted, and comes back af
   before = shown(tab)
   tab.reload()
   expect shown(tab) == before
+}
+
+test "Fill singles does what the marks say on random floors, and Undo and Redo take it whole" {
+  set_time_limit(120s)
+  tab = open_tab("/")
+  enter(tab, "pantry")
+  start: List<Text> = tab.texts(css(".tile .word, .tile .bed"))
+    .map(mark => if words.is_listed(mark) { mark } else { "" })
+  var tiles = copy start, rng = random.new(1), presses = 0, left_empty = 0
+
+  // Singles are seldom at odds, so it takes a long run to meet some that are.
+  for round in 1..=72 {
+    at = rng.below(12)
+    if tiles[at] == "" and not words_beside(tiles, at).is_empty() {
+      if rng.choice(plain_choices(tiles, at)) is some(word) {
+        tiles[at] = word
+        lay(tab, at / 4, at % 4, word)
+      }
+    }
+
+    marks = List.filled_by(12, other => plain_mark(tiles, other))
+    expect tab.is_enabled("Fill singles") == marks.has("1 word fits")
+    if marks.has("1 word fits") {
+      before = copy tiles
+      for other, mark in marks {
+        if mark != "1 word fits" { continue }
+        word = plain_choices(before, other)[0]
+        if plain_choices(tiles, other).has(word) { tiles[other] = word } else { left_empty += 1 }
+      }
+
+      filled = List.filled_by(12, other => plain_mark(tiles, other))
+      for (button, expected) in [("Fill singles", filled), ("Undo", marks), ("Redo", filled)] {
+        tab.click(button)
+        expect shown(tab) == expected.join(" | ")
+      }
+
+      presses += 1
+    }
+
+    if round % 3 == 0 {
+      tab.click("Start over")
+      tiles = copy start
+    }
+  }
+
+  expect presses > 5 and left_empty > 0
 }

@@ -3,6 +3,7 @@
 import random
 import test_tabs { BrowserTab, css, open_tab, wait }
 import ./helpers { award, finish_a, finish_b, finish_c, flip_offer, hint_at, lay, standing, tile }
+import ./words
 
 with test_tabs
 
@@ -54,7 +55,17 @@ fn Model.put(edit self, who: Int, at: Int, word: Str) {
   @move(who, position)
 }
 
-type Step = fill | lift | hint | flip | start_over | undo | redo | reload
+fn plain_choices(tiles: [Text], at: Int) -> List<Text> {
+  beside = List
+    .filled_by(9, other => other)
+    .filter(other => (other / 3 - at / 3).abs() + (other % 3 - at % 3).abs() == 1)
+  words.listed.filter(word => {
+    beside.all(other => tiles[other] == "" or words.differences(word, tiles[other]) == 1)
+      and tiles.count(laid => laid == word) < 2
+  })
+}
+
+type Step = fill | singles | lift | hint | flip | start_over | undo | redo | reload
 
 fn Model.make(edit self, tab: BrowserTab, who: Int, step: Step, goal: [Text]) {
   attempt = copy @now.attempt
@@ -69,6 +80,20 @@ fn Model.make(edit self, tab: BrowserTab, who: Int, step: Step, goal: [Text]) {
         if @now.tiles[at] != "" { continue }
         lay(tab, at / 3, at % 3, wanted[at])
         @put(who, at, wanted[at])
+      }
+    }
+    :singles => {
+      var tiles = copy @now.tiles
+      for at in 0..9 {
+        if tiles[at] == "" and plain_choices(@now.tiles, at) is [word] {
+          if plain_choices(tiles, at).has(word) { tiles[at] = word }
+        }
+      }
+
+      tab.press("!")
+      if tiles != @now.tiles {
+        @taken[attempt].offer = true
+        @move(who, Position { attempt, tiles })
       }
     }
     :lift => if @now.tiles[5] != "" { @lift(tab, who, 5) }
@@ -114,7 +139,7 @@ test "two tabs show each attempt's help, and the album ends with the first of th
   tabs = [open_tab("/"), open_tab("/")]
   var model = Model {}, rng = random.new(each(1, 2, 3)), who = 0
   choices = Step.all[..] + [Step.undo, Step.undo, Step.redo]
-  for _ in 0..40 {
+  for _ in 0..60 {
     if rng.below(6) == 0 { who = 1 - who }
     goal = [finish_a, finish_b, finish_c][rng.below(3)]
     model.make(tabs[who], who, choices[rng.below(choices.size)], goal)

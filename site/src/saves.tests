@@ -88,11 +88,12 @@ test "a tab that hasn't heard of another's word doesn't save over it" {
 
 // Everything on the page that saves. A word has to be selected, with a move to undo and one to
 // redo.
-type Move = lay | lift | start_over | cut | undo | redo | enter | hide_words
+type Move = lay | fill_singles | lift | start_over | cut | undo | redo | enter | hide_words
 
 fn make(tab: BrowserTab, move: Move) {
   match move {
     :lay => lay(tab, 3, 1, "sham")
+    :fill_singles => tab.click("Fill singles")
     :lift => tab.click("Lift")
     :start_over => tab.click("Start over")
     :cut => tab.click("Small")
