@@ -1,5 +1,6 @@
 // Proofs that the rules never work against a player who's on the right track. None of this runs.
 import ./floor { Floor, Spot }
+import ./puzzle { Puzzle }
 
 // Nobody is told to give up on a good position: as long as the tiles that are down are part of some
 // completed arrangement, no tile is marked impossible.
@@ -16,6 +17,52 @@ pub proof fn rest_can_be_laid(position: Floor, finished: Floor, spot: Spot, word
   claim position.allows(spot, word)
 
   uses_no_more(without(position.tiles, spot), without(finished.tiles, spot), word)
+}
+
+// Fill singles never spoils a floor. Any way of finishing it is still open afterward, and if there
+// is one, no single is left empty.
+pub proof fn singles_spoil_nothing(puzzle: Puzzle, filled: Floor, finished: Floor) {
+  require finished.is_complete() and puzzle.floor.is_part_of(finished)
+  require after_singles(puzzle) is some(after) and identical(after, filled)
+  claim filled.is_part_of(finished)
+  claim every spot: Spot {
+    if finished.shape.has(spot) and puzzle.floor.single(spot) is some(word) {
+      filled.tiles.get(spot) == word
+    }
+  }
+
+  prove every spot, word in finished.tiles { puzzle.floor.allows(spot, word) } by {
+    rest_can_be_laid(puzzle.floor, finished, spot, word)
+  }
+
+  prove filled.is_part_of(finished)
+  prove every spot, word in finished.tiles { filled.allows(spot, word) } by {
+    rest_can_be_laid(filled, finished, spot, word)
+  }
+}
+
+// It's optional only so that a proof can suppose that the call returns.
+pub fn after_singles(puzzle: Puzzle) -> Floor? {
+  var filled = puzzle
+  filled.fill_singles()
+  filled.floor
+}
+
+// A word that an empty tile refuses is still refused once more tiles are down.
+pub proof fn refusals_last(earlier: Floor, later: Floor) {
+  require earlier.is_part_of(later)
+  claim every spot: Spot {
+    every word: Text {
+      if not later.tiles.has(spot) and later.allows(spot, word) { earlier.allows(spot, word) }
+    }
+  }
+
+  prove every word: Text {
+    earlier.tiles.values().count(laid => laid == word)
+      <= later.tiles.values().count(laid => laid == word)
+  } by {
+    uses_no_more(earlier.tiles, later.tiles, word)
+  }
 }
 
 // By induction, taking the same tile from both floors each time.

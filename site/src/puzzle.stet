@@ -1,4 +1,5 @@
 // A puzzle is a floor that was cut from a completed arrangement, and is being filled again.
+import ./fairness
 import ./floor { Floor, Refusal, Shape, Spot }
 import ./words
 
@@ -130,9 +131,18 @@ pub fn Puzzle.fill_singles(edit self) {
   claim identical(self, Puzzle { ..old self, floor: @floor })
 
   before = copy @floor
-  for spot in before.shape.spots() {
+  spots = before.shape.spots()
+  for at, spot in spots {
+    invariant every done in spots[..at] {
+      if before.single(done) is some(only) and not @floor.tiles.has(done) {
+        not @floor.allows(done, only)
+      }
+    }
+
     word = before.single(spot) else continue
+    spec earlier = @floor
     @lay(spot, word) catch _ { continue }
+    proof fairness.refusals_last(earlier, @floor)
   }
 }
 
