@@ -31,11 +31,14 @@ pub proof fn singles_spoil_nothing(puzzle: Puzzle, filled: Floor, finished: Floo
     }
   }
 
+  // The finished floor's word is allowed on a single, so it's the single's word.
   prove every spot, word in finished.tiles { puzzle.floor.allows(spot, word) } by {
     rest_can_be_laid(puzzle.floor, finished, spot, word)
   }
 
   prove filled.is_part_of(finished)
+
+  // It's still allowed afterward, so the press had no reason to skip it.
   prove every spot, word in finished.tiles { filled.allows(spot, word) } by {
     rest_can_be_laid(filled, finished, spot, word)
   }
