@@ -81,6 +81,12 @@ These hold for every floor and every move, in the code that the page runs. They'
 - A new floor in the courtyard has the size that was asked for, and its ends are at least four steps apart by the page's distances. Those distances are only tested.
 - Given a word's two distances, its percentage of bird is the share of the way that lies behind it, rounded down.
 
+**Fill singles**
+- A single is exactly an empty tile with a filled neighbor and one word found for it. The floor would accept that word there, and no other.
+- A press changes only the tiles that were singles, and gives each its word. It leaves one empty only if the rules then refuse that word.
+- A press never spoils a floor. Every way of finishing it is still open afterward, and if there is one, every single is laid.
+- That the singles are the tiles that say "1 word fits" on screen, and which of two gives way, are only tested. So is rule 9.
+
 **Hints**
 - A hint says "can't be finished" only if no finished floor has all of your tiles. The proof follows the whole search, and supposes one thing: that the table of words one letter apart misses no pair. A test checks that for every pair in the list.
 - A hinted word belongs to a finished floor that has all of your tiles. When a hint says that one lift is enough, a finished floor has all of your other tiles. Where the search found that floor, both are checked on every call, and the page would panic rather than give a false hint.
@@ -89,7 +95,7 @@ These hold for every floor and every move, in the code that the page runs. They'
 
 **Medals and the album**
 - Gold is earned exactly when there was no help, and silver exactly when the offer was the only help. Any hint, or help that wasn't recorded, earns bronze. More help never earns a better medal.
-- A new attempt has only its fixed tiles and no help, and a hint adds exactly one. None of an attempt's own operations takes help back, and when it meets another moment of itself, it takes on that one's help too. That the page counts each hint and offer, and does this at each Undo, Redo and change in another tab, is only tested. So rule 5 as a whole is only tested.
+- A new attempt has only its fixed tiles and no help, and a hint adds exactly one. None of an attempt's own operations takes help back, and when it meets another moment of itself, it takes on that one's help too. That the page counts each hint, offer and press of Fill singles, and does this at each Undo, Redo and change in another tab, is only tested. So rule 5 as a whole is only tested.
 - An attempt that's resumed with no record of its help has it marked as not recorded exactly when a word of yours is down.
 - One finish beats another exactly as the rules above say, given their counts of different words. The counting is only tested.
 - Adding a finish leaves its floor in the album, and changes no other entry. What was there stays unless it's beaten, so no floor is lost or gets a worse finish. That a better finish does replace a worse one, and which floors count as the same, are only tested. That an entry can be read back is checked on every call.
@@ -101,7 +107,7 @@ These hold for every floor and every move, in the code that the page runs. They'
 - That the search finds a way before it gives up, and that following the hints finishes a floor. The search is compared with trying every word.
 - That the tile to lift is in the way, so that some of your other tiles could be finished without it and not with it. If a search gives up, a hint may name one that isn't.
 - That the built-in rooms can be read, that the courtyard always finds a new floor, and how many tiles it fixes and where.
-- All that the page shows and does, since the proofs stop at the functions that it calls: which ends the creatures are drawn from, the marks and counts, a hint's sentence, the keys, Undo, saving, two tabs at once, damaged saves and a phone's screen. The marks are compared with a plain model over a run of random moves.
+- All that the page shows and does, since the proofs stop at the functions that it calls: which ends the creatures are drawn from, the marks and counts, a hint's sentence, the keys, Undo, saving, two tabs at once, damaged saves and a phone's screen. The marks, and Fill singles with its Undo and Redo, are compared with a plain model over runs of random moves.
 - That every finish reaches the saved album, from any tab or an older save, and the album's order and Play again. Two tabs' medals and album are compared with a plain model over runs of random moves. A browser has no lock on its storage, so if two tabs save within a few milliseconds, one save can be lost.
 - That the album draws only the rows near the screen. Its speed was measured by hand: with all nine rooms and 200 Large floors, it opens in 0.2 to 0.5 s, or just under a second on a phone's screen with the processor slowed fourfold. A move takes as long as with an empty album.
 
