@@ -161,6 +161,14 @@ test "the words that fit can be hidden, which is remembered, and typing still wo
 
 test "a double click lays one word, and a later click lays another" {
   tab = open_tab("/")
+
+  // The first word takes away the line about gold, which moves the words. After that they stay put.
+  if each(false, true) {
+    lay(tab, 2, 1, "bask")
+    tab.click("Undo")
+    wait(1s)
+  }
+
   tab.double_click(css("[role=option]"))
   expect tab.is_visible("1 of 6 laid")
   wait(1s)
