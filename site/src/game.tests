@@ -80,6 +80,7 @@ test "a press can finish the floor" {
   expect words_down(tab) == "BACK BUCK DUCK BASK BUSK DUSK BASS BASK BUSK"
   expect award(tab) == "Silver, 0 hints" and verdict(tab) == "The album kept this finish."
   expect tab.has_text(css(".finale p"), "in 7 different words.") and said(tab) == "Laid 3 tiles."
+  expect tab.is_focused(css(".finale"))
   tab.click("Start over")
   tab.reload()
   expect medals(tab) == ["doorstep Silver"]

@@ -78,7 +78,7 @@ view Aids() {
       disabled={not game.has_singles}
       on.click={
         game.fill_singles()
-        keys.focus_floor()
+        if not game.is_finished { keys.focus_floor() }
       }
     >
       <Icon name={icons.wand_sparkles}/>
