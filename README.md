@@ -66,40 +66,41 @@ The brief leaves these open, and this is what was decided.
 - The finish says that the album kept it whenever the album has the same words with as good a result, even from an earlier attempt.
 
 ## What's proved
-These hold for every floor and every move, in the code that the page runs. They're about calls that return, so they don't show that the page never panics or that a search ends.
+The proofs cover the game's rules, in the code that the page runs, for every floor and every move. What the page does around them is only tested: what it shows, its buttons and keys, Undo, saving and other tabs. The proofs also don't show that the page never panics, or that a search ends.
 
 **Floors**
 - Rules 1 and 2 are always true of a floor. A word is accepted exactly when it keeps them and its tile isn't fixed. A refused one changes nothing, and laying or lifting one changes no other tile.
 - A tile is found impossible exactly when no listed word fits its filled neighbors. The words found for a tile are exactly those that the floor would accept.
-- While the tiles that are down belong to some finished floor, no tile is found impossible, and the rules allow each of that floor's other words.
-- The helpers that these claims rest on have claims of their own: "listed", "one letter apart", "neighbor", "finished" and "has all of these tiles" mean what they say.
+- While there's a way to finish your floor, no tile is found impossible, and no word of that way is refused.
+- The terms that these rest on, such as "listed", "one letter apart", "neighbor" and "finished", are proved to mean what they say.
 
 **Puzzles**
 - Every puzzle holds a completed arrangement from a fish to a bird, and its fixed tiles always have that arrangement's words.
-- Cutting one fixes the two ends and the tiles that were chosen, and lifts every other.
-- Resuming a position restores it exactly, if it has the puzzle's shape and fixed words, and otherwise changes nothing. Writing it to the save and reading it back is only tested.
-- A new floor in the courtyard has the size that was asked for, and its ends are at least four steps apart by the page's distances. Those distances are only tested.
-- Given a word's two distances, its percentage of bird is the share of the way that lies behind it, rounded down.
+- A new puzzle keeps the two ends and the tiles that were chosen to be fixed, and no others.
+- Once a saved floor has been read, it's restored exactly if it has the puzzle's size and fixed words, and is otherwise ignored.
+- A new floor in the courtyard has the size that was asked for, and its ends are at least four steps apart. A word that's 1 step from the fish and 3 from the bird is 25% bird, and so on, rounded down. Counting the steps is only tested.
 
 **Fill singles**
-- A single is exactly an empty tile with a filled neighbor and one word found for it. The floor would accept that word there, and no other.
+- A single is an empty tile with a filled neighbor, where the floor would accept one word and no other.
 - A press changes only the tiles that were singles, and gives each its word. It leaves one empty only if the rules then refuse that word.
 - A press never spoils a floor. Every way of finishing it is still open afterward, and if there is one, every single is laid.
-- That the singles are the tiles that say "1 word fits" on screen, and which of two gives way, are only tested. So is rule 9.
+- That every tile that says "1 word fits" is taken for a single is only tested. So are rule 9, and which of two singles is laid when they can't both be.
 
 **Hints**
-- A hint says "can't be finished" only if no finished floor has all of your tiles. The proof follows the whole search, and supposes one thing: that the table of words one letter apart misses no pair. A test checks that for every pair in the list.
+- A hint says "can't be finished" only if no finished floor has all of your tiles. The proof supposes one thing: that the table of words one letter apart misses no pair. A test checks that for every pair in the list.
 - A hinted word belongs to a finished floor that has all of your tiles. When a hint says that one lift is enough, a finished floor has all of your other tiles. Where the search found that floor, both are checked on every call, and the page would panic rather than give a false hint.
 - A hint never says to lift a fixed tile, or one that matches the arrangement.
-- Given the floor that the last hint led toward, a hint keeps to it for as long as your tiles do. That the page remembers that floor is only tested.
+- Hints keep leading toward the same finished floor for as long as your tiles match it. That the page remembers that floor between hints is only tested.
 
 **Medals and the album**
-- Gold is earned exactly when there was no help, and silver exactly when the offer was the only help. Any hint, or help that wasn't recorded, earns bronze. More help never earns a better medal.
-- A new attempt has only its fixed tiles and no help, and a hint adds exactly one. None of an attempt's own operations takes help back, and when it meets another moment of itself, it takes on that one's help too. That the page counts each hint, offer and press of Fill singles, and does this at each Undo, Redo and change in another tab, is only tested. So rule 5 as a whole is only tested.
-- An attempt that's resumed with no record of its help has it marked as not recorded exactly when a word of yours is down.
-- One finish beats another exactly as the rules above say, given their counts of different words. The counting is only tested.
-- Adding a finish leaves its floor in the album, and changes no other entry. What was there stays unless it's beaten, so no floor is lost or gets a worse finish. That a better finish does replace a worse one, and which floors count as the same, are only tested. That an entry can be read back is checked on every call.
-- Whatever the save holds, every finish that the album gives out is complete, keeps rules 1 and 2, and has its puzzle's fixed words. That a room's entry is read against that room's own puzzle is only tested.
+- The medal matches the help on record: gold for none, silver for the offer alone, and bronze for any hint or for help that wasn't recorded. More help never earns a better medal.
+- A new attempt has only its fixed tiles and no help. Recording a hint adds exactly one, and adding to an attempt's record never takes help away.
+- Rule 5 as a whole isn't proved. That all your help gets on record, and stays there through Undo, reloads and other tabs, is only tested.
+- An attempt that was saved with no record of its help counts as "help not recorded" exactly when it's opened with a word of yours down.
+- One finish beats another exactly as the rules above say. Counting their different words is only tested.
+- After a finish is added, the album has an entry for its floor, and no other entry has changed. An entry is only ever replaced by a better one. That the new entry can be read back is checked on every call.
+- Rule 6 as a whole isn't proved, since saving the album and loading it are only tested. It's also only tested that an entry has the words that you laid, that a better finish replaces a worse one and keeps its own medal, and which floors count as the same.
+- Whatever the save holds, every floor in the album is complete, keeps rules 1 and 2, and has its puzzle's fixed words. That a room's entry is checked against that room's own puzzle is only tested.
 
 ## What's only tested
 - The ladder distances, from every fish and every bird to every word, and the drawings that are made from them.
