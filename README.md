@@ -13,10 +13,6 @@ Each finish earns a medal, by how little help it took. The **Album** keeps your 
 
 It's written in Stet, whose pages are experimental. It has only been tried in Chromium.
 
-## Questions for the owner
-1. **Should Fill singles cost gold when "Show the words that fit" is off?** It does now. A press gives away words that the player hasn't found, as the offer does, so leaving it free would break rule 5. If it should be free, as the counts are, the golds that it earns would stay in the album for good.
-2. **When two singles can't both be laid, should either be?** Now the first in reading order is, and the other is left empty. Leaving both would mean that a press sometimes lays nothing.
-
 ## The rules
 1. Every pair of filled tiles that share an edge differs in exactly one position.
 2. Every word is on the built-in list, and appears at most twice. Fixed tiles count.
@@ -38,7 +34,8 @@ The brief leaves these open, and this is what was decided.
 - A tab follows what another does in the same room, even when that cuts a new floor. If it only finds out as you move, it shows the newer floor and asks you to move again.
 - A saved floor that's damaged is dropped, and a damaged courtyard plan gives way to the courtyard's first floor. The other rooms keep their work, unless the save isn't a JSON object at all.
 - The list has 2,232 four-letter words. It was written out for this page and not checked against a dictionary, so it lacks some real ones. A tile can be marked impossible though one of those would fit.
-- Start over and a new cut don't ask first. Undo takes them back, until you reload or leave the room, or another tab moves there.
+- Start over, a new cut and Play again don't ask first. Undo takes them back, until you reload or leave the room, or another tab moves there.
+- In the word field, Ctrl+Z belongs to the field.
 
 ### Fill singles
 - A single is an empty tile that says "1 word fits". A press, of the button or of !, goes by the counts that are showing, even on a floor that can't be finished. A tile that only then becomes a single waits for the next press. Holding the key is one press. With no single, the button is disabled and the key does nothing.
@@ -49,7 +46,7 @@ The brief leaves these open, and this is what was decided.
 ### Attempts and medals
 - Each room has its own attempt, which tabs share. Start over, a new cut and Play again each begin a new one, with no help taken. Start over works whenever a word is down or help has been taken.
 - Each hint counts one, unless the same hint is still showing. It stops showing when you select a tile or move.
-- The offer is used once a word is laid with "Show the words that fit" on, or the switch is turned on while the room's unfinished floor is showing. Tabs share the switch, so that includes a floor in another window that's on screen. A refused word, Redo, coming into a room with the switch on, and the counts and marks on empty tiles are all free.
+- The offer is used once a word is laid with "Show the words that fit" on, or the switch is turned on while the room's unfinished floor is showing. Tabs share the switch, so that includes a floor in another window that's on screen. A refused word, Redo, and the counts and marks on empty tiles are all free. So is coming into a room with the switch on, even if you read the offer.
 - Fill singles uses the offer too, whether the switch is on or off. It isn't a hint.
 - While gold is in reach and the switch is on, a line under the medal says to turn it off.
 - Lifting, Undo, Redo, reloading and changing rooms never take help back. When Undo or Redo crosses to another attempt, that one returns with all the help that it had.
@@ -62,7 +59,7 @@ The brief leaves these open, and this is what was decided.
 - The nine rooms come first, in order. Courtyard floors follow, with the last one added first. A better finish of a floor doesn't move it.
 - Play again goes to an entry's room and sets out that floor with only its fixed tiles. One Undo brings back what the room had.
 - A floor that's lying finished in any room enters the album when the page opens, which is how an older save's get there.
-- An entry that's damaged, or isn't a true finish of its floor, is dropped and costs nothing else. The album is saved apart from the rooms, so a tab that still runs an older page can't erase it. If its text isn't JSON at all, it starts again from the floors that are lying finished.
+- An entry that's damaged, or isn't a true finish of its floor, is dropped and costs nothing else. The album is saved apart from the rooms, so a tab that still runs an older page can't erase it. If its text isn't JSON at all, it starts again from the floors that are lying finished, without a notice.
 - The finish says that the album kept it whenever the album has the same words with as good a result, even from an earlier attempt.
 
 ## What's proved
