@@ -55,6 +55,23 @@ pub fn unheard_by(tab: BrowserTab, steps: fn(BrowserTab)) {
   other.close()
 }
 
+// The texts that the browser has stored, by key.
+pub fn stored_texts(tab: BrowserTab) -> Map<Text, Text?> {
+  Map.of(tab.stored_keys(:local), key => (key, tab.stored(:local, key)))
+}
+
+// Kills the browser, whose disk only has the texts in `on_disk`, and opens the page again.
+pub fn kill(tab: BrowserTab, on_disk: Map<Text, Text?>) -> BrowserTab {
+  wait(5s)
+  tab.close()
+  reopened = open_blank_tab()
+  for key in reopened.stored_keys(:local) { reopened.store(:local, key, none) }
+  for key, text in on_disk { reopened.store(:local, key, text) }
+  reopened.visit("/")
+  wait(1s)
+  reopened
+}
+
 // Three finishes of the Doorstep. A has 7 different words, and the others have 6.
 pub const finish_a: List<Text> = ["BACK BUCK DUCK", "BASK BUSK DUSK", "BASS BASK BUSK"]
 pub const finish_b: List<Text> = ["BACK BUCK DUCK", "BASK BUSK BUCK", "BASS BASK BUSK"]
