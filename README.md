@@ -7,7 +7,7 @@ Choose a tile, and then type a word or pick one of those on offer. For a harder 
 Each finish earns a medal, by how little help it took. The **Album** keeps your best finish of every floor, and lets you play it again.
 
     stet run --watch    # serves it at http://127.0.0.1:8080
-    stet test           # needs Node 22.15 or later, and Chromium
+    stet test --scripts # needs Node 22.15 or later, and Chromium
     stet prove
     stet release        # writes the site to site/dist
 
@@ -62,6 +62,12 @@ The brief leaves these open, and this is what was decided.
 - An entry that's damaged, or isn't a true finish of its floor, is dropped and costs nothing else. The album is saved apart from the rooms, so a tab that still runs an older page can't erase it. If its text isn't JSON at all, it starts again from the floors that are lying finished, without a notice.
 - The finish says that the album kept it whenever the album has the same words with as good a result, even from an earlier attempt.
 
+### If the browser is killed
+- Words, help and finishes that are five seconds old survive a force quit or a crash. Each save is backed up to a file in the browser's storage, which is usually on disk in a fraction of a second.
+- They come back a moment after the page opens, and it goes to the room that was last played. That costs no help, even if the switch comes back on.
+- A move that's made in that moment gives way to what comes back. Its help still counts, and a finish stays in the album, with the medal that was showing.
+- The backup needs IndexedDB. If the browser refuses that, has no room in it, or can't read the backup when the page next opens, a kill can still lose the last minute or so, and nothing says so. The same goes for work in a tab that still runs an older page, unless a newer one is open too.
+
 ## What's proved
 The proofs cover the game's rules, in the code that the page runs, for every floor and every move. What the page does around them is only tested: what it shows, its buttons and keys, Undo, saving and other tabs. The proofs also don't show that the page never panics, or that a search ends.
 
@@ -107,10 +113,11 @@ The proofs cover the game's rules, in the code that the page runs, for every flo
 - That the built-in rooms can be read, that the courtyard always finds a new floor, and how many tiles it fixes and where.
 - All that the page shows and does, since the proofs stop at the functions that it calls: which ends the creatures are drawn from, the marks and counts, a hint's sentence, the keys, Undo, saving, two tabs at once, damaged saves and a phone's screen. The marks, and Fill singles with its Undo and Redo, are compared with a plain model over runs of random moves.
 - That every finish reaches the saved album, from any tab or an older save, and the album's order and Play again. Two tabs' medals and album are compared with a plain model over runs of random moves. A browser has no lock on its storage, so if two tabs save within a few milliseconds, one save can be lost.
+- That work survives a kill. A script kills a real Chromium, and page tests take back its latest saves after runs of random moves. A power cut hasn't been tried.
 - That the album draws only the rows near the screen. Its speed was measured by hand: with all nine rooms and 200 Large floors, it opens in 0.2 to 0.5 s, or just under a second on a phone's screen with the processor slowed fourfold. A move takes as long as with an empty album.
 
 ## The code
-It's all in site/src.
+It's all in site/src. The scripts in test/ play the built page in Chromium, for what a page test can't do.
 
 | Files | What they have |
 |-|-|
@@ -119,7 +126,7 @@ It's all in site/src.
 | rooms, cutter, solver, hints | The built-in floors, new floors, the search and the advice |
 | proofs/solver | Why the search's dead ends are real |
 | ladder, anatomy, glaze, creature | From a word's distances to its picture |
-| game, saves, keys | The page's state |
+| game, saves, backup, keys | The page's state |
 | app, board, panel, bench, finale, house, help, album_dialog, medallion, titled_dialog, phrases | The views, and their sentences |
 
 The page uses Stet's look, icons, dialog, combobox, shortcuts, tooltips and extra/undo. It leaves out toasts, since a refusal or a hint should stay beside the word that it's about. It leaves out list_keys, which moves along one axis where the floor has two, and extra/zoomable, since the largest floor fits a phone, in the album too. The album is a gallery in a fixed order, with no columns to sort or filter, so it leaves out extra/data_table and uses a loop's `row_height`.

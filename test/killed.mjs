@@ -11,10 +11,24 @@ async function openUnaided(browser) {
   return tab
 }
 
-async function killAndOpen(browser) {
+async function killAndOpen(browser, options) {
   await sleep(5000)
   await browser.kill()
-  return browser.open()
+  return browser.open(options)
+}
+
+// Keeps the page from its stored files until `release` is called, as a slow disk would.
+function holdFiles() {
+  const released = new Promise(resolve => { window.release = resolve })
+  const open = IDBFactory.prototype.open
+  IDBFactory.prototype.open = function (...values) {
+    const request = open.apply(this, values)
+    request.addEventListener("success", event => {
+      event.stopImmediatePropagation()
+      released.then(() => request.dispatchEvent(new Event("success")))
+    }, { once: true })
+    return request
+  }
 }
 
 await Promise.all([
@@ -32,5 +46,23 @@ await Promise.all([
     await (await openUnaided(browser)).click("button", "Hint")
     const tab = await killAndOpen(browser)
     await expect(() => tab.standing(), "The Doorstep | Bronze in reach 1 hint")
+  }),
+
+  test("playing before the backup is read loses no older work, and no help", async browser => {
+    const first = await openUnaided(browser)
+    await first.finishDoorstep()
+    await first.click("button", "Start over")
+    await first.enter("pantry")
+    await first.lay(1, 1, "YARD")
+    const tab = await killAndOpen(browser, { prepare: holdFiles })
+    await tab.click("button", "Hint")
+    await tab.finishDoorstep()
+    await tab.enter("pantry")
+    await tab.click("button", "Hint")
+    await tab.run(() => release())
+    await expect(() => tab.texts("#tile-1-1 .word"), "YARD")
+    await expect(() => tab.standing(), "The Pantry | Bronze in reach 1 hint")
+    await tab.click("button", "Album")
+    await expect(() => tab.texts(".page-card .award"), "Gold, 0 hints")
   }),
 ])

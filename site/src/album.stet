@@ -86,3 +86,13 @@ pub fn Album.add(edit self, finish: Finish) {
   if @best(place) is none { @entries.retain((other, _) => other != place) }
   @entries[place] = entry
 }
+
+// This album, with each of `later`'s finishes added in turn.
+pub fn Album.joined(self, later: Album) -> Album {
+  var album = copy self
+  for place, entry in later.entries {
+    if @entries.get(place) != entry and entry.finish(place) is some(finish) { album.add(finish) }
+  }
+
+  album
+}

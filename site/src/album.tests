@@ -15,6 +15,12 @@ fn shown_at(album: Album, place: Str) -> (List<Text>, Help)? {
   album.best(place).map(finish => (finish.puzzle.floor.write(), finish.help))
 }
 
+fn album_of(finishes: [Finish]) -> Album {
+  var album = Album()
+  for finish in finishes { album.add(finish) }
+  album
+}
+
 // Ways to finish, from the best to the worst. Those in one list tie.
 const ladder: List<List<(List<Text>, Help)>> = [
   [(finish_a, no_help)],
@@ -40,6 +46,13 @@ test "of any two finishes the album keeps the better, or else the older" {
           }
 
           expect shown_at(album, "doorstep") == if newer_rung < older_rung { newer } else { older }
+
+          // It's the same if they come from two albums.
+          [first, second] = [older, newer].map(((rows, help)) => {
+            album_of([finish_of(:doorstep, doorstep(), rows, help)])
+          }) else panic("there are two")
+
+          expect first.joined(second) == album
         }
       }
     }
@@ -63,6 +76,13 @@ test "courtyard floors go by their fixed tiles, and a better finish doesn't move
   expect album.best("doorstep") is none
   album.add(finish_of(:doorstep, doorstep(), finish_a, no_help))
   expect album.courtyard().map(finish => finish.puzzle.plan()) == [cut_a_with_back, cut_b]
+}
+
+test "joining two albums keeps the floors of both, with the later one's added last" {
+  older = album_of([in_courtyard(cut_a, offer), finish_of(:doorstep, doorstep(), finish_a, offer)])
+  album = older.joined(album_of([in_courtyard(cut_a_with_back, offer), in_courtyard(cut_a, offer)]))
+  expect shown_at(album, "doorstep") == (finish_a, offer)
+  expect album.courtyard().map(finish => finish.puzzle.plan()) == [cut_a_with_back, cut_a]
 }
 
 test "a finish of any room or any cut reads back from the saved album" {

@@ -1,8 +1,9 @@
 // A killed browser comes back with its texts as they were at some earlier moment.
 import random
-import test_tabs { BrowserTab, css, open_tab }
+import test_tabs { BrowserTab, css, open_blank_tab, open_tab, wait }
 import ./helpers {
-  award, enter, fill, finish_a, flip_offer, kill, medals, shown, standing, stored_texts, verdict,
+  award, enter, fill, finish_a, flip_offer, kill, lay, medals, shown, standing, stored_texts,
+  verdict,
 }
 
 with test_tabs
@@ -57,4 +58,58 @@ test "whatever was played, and wherever the disk stopped, a kill changes nothing
   (work, showing) = (all_work(tab), room_shown(tab))
   reopened = kill(tab, disks[rng.below(disks.size)])
   expect room_shown(reopened) == showing and all_work(reopened) == work
+}
+
+test "a switch that comes back on after a kill costs nothing" {
+  tab = open_tab("/")
+  flip_offer(tab)
+  lay(tab, 0, 0, "back")
+  on_disk = stored_texts(tab)
+  enter(tab, "pantry")
+  flip_offer(tab)
+  enter(tab, "doorstep")
+  reopened = kill(tab, on_disk)
+  expect reopened.is_checked("Show the words that fit")
+  expect standing(reopened) == "Gold in reach, 0 hints"
+}
+
+test "a save that's newer than the backup is left alone" {
+  tab = open_tab("/")
+  lay(tab, 0, 0, "back")
+  wait(5s)
+  backed_up = tab.stored_file(backup_key) else panic("there's a backup")
+  lay(tab, 0, 1, "buck")
+  wait(5s)
+  tab.store_file(backup_key, each(backed_up.body, List<u8>()))
+  tab.reload()
+  wait(1s)
+  expect tab.is_visible("2 of 6 laid")
+}
+
+// As the page wrote them before it had a backup.
+const older_rooms =
+  `{"last_room":"pantry","floors":{"doorstep":["BACK BUCK DUCK","BASK BUSK DUSK","BASS BASK BUSK"],`
+    + `"pantry":[". HARD . HAWK",". YARD HARD .","CARP . . ."]},"courtyard_plan":[],`
+    + `"shows_words":true,"attempts":{`
+    + `"doorstep":{"id":"","help":{"hints":0,"used_offer":true,"is_recorded":true}},`
+    + `"pantry":{"id":"","help":{"hints":1,"used_offer":true,"is_recorded":true}}}}`
+
+const older_album =
+  `{"entries":{"doorstep":{"plan":[],"floor":["BACK BUCK DUCK","BASK BUSK DUSK","BASS BASK BUSK"],`
+    + `"help":{"hints":0,"used_offer":true,"is_recorded":true}}}}`
+
+test "a save from before backups opens whole, and what's played on it survives a kill" {
+  tab = open_blank_tab()
+  tab.store(:local, "fish-to-fowl", older_rooms)
+  tab.store(:local, "fish-to-fowl-album", older_album)
+  on_disk = stored_texts(tab)
+  tab.visit("/")
+  wait(1s)
+  expect tab.is_visible("The Pantry") and tab.texts(css("#tile-1-1 .word")) == ["YARD"]
+  expect standing(tab) == "Bronze in reach, 1 hint"
+  tab.click("Album")
+  expect tab.texts(css(".open b, .page-card .award")) == ["The Doorstep", "Silver, 0 hints"]
+  tab.click("Close")
+  lay(tab, 2, 1, "card")
+  expect kill(tab, on_disk).is_visible("2 of 8 laid")
 }

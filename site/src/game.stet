@@ -91,6 +91,13 @@ fn walk_to(next_room: Room) {
   @history.clear()
 }
 
+// What a kill took has come back, so the game starts from the save again.
+pub fn resume() {
+  walk_to(saves.last_room)
+  @was_offering = saves.shows_words
+  select(@current.first_spot())
+}
+
 // Another tab has saved.
 pub fn catch_up() {
   follow(saves.attempt_in(@room))

@@ -3,6 +3,7 @@ import json { Json }
 import storage
 import ./album { Album }
 import ./attempt { Attempt }
+import ./backup
 import ./finish { Finish }
 import ./floor { Floor }
 import ./game
@@ -52,11 +53,15 @@ fn rows_in(node: json.Node) -> List<Text>? {
   node.decode<List<Text>>() catch _ { return none }
 }
 
-live slot =
-  storage.slot("fish-to-fowl", Saved {}, from_text: Saved.read, on.outside_change: take_in())
+const rooms_key = "fish-to-fowl"
 
 // The album has a key of its own, so a move doesn't rewrite it and an older page can't erase it.
-live album_slot = storage.slot("fish-to-fowl-album", Album(), from_text: Album.read)
+const album_key = "fish-to-fowl-album"
+
+const all_keys: List<Text> = [rooms_key, album_key]
+
+live slot = storage.slot(rooms_key, Saved {}, from_text: Saved.read, on.outside_change: take_in())
+live album_slot = storage.slot(album_key, Album(), from_text: Album.read)
 
 pub live album = @album_slot.value
 pub live last_room = Room.from_name(@slot.value.last_room) else Room.doorstep
@@ -106,7 +111,7 @@ pub fn keep_help(room: Room, attempt: Attempt) {
   @slot.change(saved => saved.attempts[room.name] = Record { id: attempt.id, help: attempt.help })
 }
 
-// This is all that adds to the album. It adds to the newest one, so no tab's finish is lost.
+// It adds to the newest album, so no tab's finish is lost.
 fn collect(room: Room, attempt: Attempt) {
   finish = Finish.of(room, attempt.puzzle, attempt.help) else return
   @album_slot.read_again()
@@ -123,4 +128,41 @@ task collect_at_start { collect_all() }
 fn take_in() {
   collect_all()
   game.catch_up()
+}
+
+var is_restored = false
+
+// Puts back what a kill has taken. The player may have moved while the backup was being read, and
+// then the move gives way, but not a finish or any help that it took.
+task restore {
+  lost = await backup.lost_texts(all_keys)
+  if lost.get(album_key) is some(text) and Album.read(text) is some(older) {
+    @album_slot.change(latest => latest = older.joined(latest))
+  }
+
+  if lost.get(rooms_key) is some(text) and Saved.read(text) is some(older) {
+    @slot.change(latest => latest = older.with_help_in(latest))
+    game.resume()
+  }
+
+  @is_restored = true
+}
+
+fn Saved.with_help_in(self, other: Saved) -> Saved {
+  var saved = copy self
+  for name, theirs in other.attempts {
+    if edit saved.attempts.get(name) is some(ours) and ours.id == theirs.id {
+      ours.help = ours.help.joined(theirs.help)
+    }
+  }
+
+  saved
+}
+
+// Another tab's save is backed up here too, in case that tab's backup was the earlier to land.
+task back_up {
+  run while @is_restored
+  restart on @slot.value, @slot.has_failed, @album_slot.value, @album_slot.has_failed
+
+  await backup.write(all_keys)
 }

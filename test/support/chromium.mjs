@@ -80,13 +80,16 @@ class Browser {
     return result
   }
 
-  // Every window is on screen, and a new tab hides the one that it opens over.
-  async open({ path = "/", newWindow = true } = {}) {
+  // Every window is on screen, and a new tab hides the one that it opens over. `prepare` runs in
+  // the page before its own script.
+  async open({ newWindow = true, prepare = () => {} } = {}) {
     if (!this.#child) this.#start()
     const { targetId } = await this.send("Target.createTarget", { url: "about:blank", newWindow })
     const { sessionId } = await this.send("Target.attachToTarget", { targetId, flatten: true })
     const tab = new Tab((method, params) => this.send(method, params, sessionId))
-    await tab.visit(path)
+    await tab.send("Page.enable")
+    await tab.send("Page.addScriptToEvaluateOnNewDocument", { source: `(${prepare})()` })
+    await tab.visit("/")
     return tab
   }
 }
