@@ -1,5 +1,7 @@
-import test_tabs { BrowserTab, css, open_tab, wait }
-import ./helpers { enter, flip_offer, hint_at, lay, selected, standing, tile, unheard_by }
+import test_tabs { BrowserTab, css, open_blank_tab, open_tab, wait }
+import ./helpers {
+  enter, flip_offer, hint_at, lay, selected, standing, stored_texts, tile, unheard_by,
+}
 
 with test_tabs
 
@@ -143,6 +145,56 @@ test "the switch uses the offer in another tab's room only if that tab is on scr
   expect standing(second) == if is_hidden { gold } else { silver }
   first.reload()
   expect first.is_visible("The Doorstep") and standing(first) == silver
+}
+
+// A window in `room` that shares no storage with `tab`, but starts with a copy of it.
+fn window_beside(tab: BrowserTab, name: Str, room: Str) -> BrowserTab {
+  window = open_blank_tab(browser: name)
+  for key, text in stored_texts(tab) { window.store(:local, key, text) }
+  window.visit("/")
+  enter(window, room)
+  window
+}
+
+// Every window hears of `tab`'s saves at the same moment, and saves before it hears of any other's.
+// Their saves then land in turn, after whatever `tab` has done `meanwhile`.
+fn heard_at_once(tab: BrowserTab, windows: [BrowserTab], meanwhile: fn()) {
+  heard = stored_texts(tab)
+  for window in windows {
+    for key, text in heard { window.store(:local, key, text) }
+  }
+
+  meanwhile()
+  wait(1s)
+  for window in windows {
+    for key, text in stored_texts(window) {
+      if heard.get(key) != some(text) { tab.store(:local, key, text) }
+    }
+  }
+}
+
+test "windows that hear the switch at once, however late, lose no help and undo nobody's work" {
+  set_time_limit(120s)
+  rooms: List<Text> = each(["pantry", "porch", "kitchen"], ["porch", "doorstep", "porch"])
+  is_heard_late = each(false, true)
+  tab = unaided_tab()
+  var windows = List<BrowserTab>()
+  for index, room in rooms { windows.push(window_beside(tab, "window {index}", room)) }
+  flip_offer(tab)
+  if is_heard_late { flip_offer(tab) }
+  heard_at_once(tab, windows, () => {
+    if not is_heard_late { flip_offer(tab) }
+    tab.click("Hint")
+    tab.click("Lay")
+  })
+
+  tab.reload()
+  expect not tab.is_checked("Show the words that fit")
+  expect tab.is_visible("1 of 6 laid") and standing(tab) == "Bronze in reach, 1 hint"
+  for room in ["pantry", "porch", "kitchen"] {
+    enter(tab, room)
+    expect standing(tab) == if rooms.has(room) { silver } else { gold }
+  }
 }
 
 const for_gold = "For gold, turn off the words that fit before you lay one."
