@@ -13,7 +13,7 @@ data Backup { number: Int, texts: Map<Text, Text> }
 
 Backup is Json { is_saved = true }
 
-fn stored(keys: [Text]) -> Map<Text, Text> {
+pub fn stored(keys: [Text]) -> Map<Text, Text> {
   var texts = Map<Text, Text>()
   for key in keys { texts[key] = Storage.get(:local, key) else continue }
   texts

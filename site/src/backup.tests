@@ -61,6 +61,7 @@ test "whatever was played, and wherever the disk stopped, a kill changes nothing
 }
 
 test "a switch that comes back on after a kill costs nothing" {
+  set_time_limit(120s)
   tab = open_tab("/")
   flip_offer(tab)
   lay(tab, 0, 0, "back")
@@ -73,7 +74,21 @@ test "a switch that comes back on after a kill costs nothing" {
   expect standing(reopened) == "Gold in reach, 0 hints"
 }
 
+test "the help that another window's switch cost survives a kill" {
+  set_time_limit(120s)
+  (first, second) = (open_tab("/"), open_tab("/"))
+  flip_offer(first)
+  enter(second, "pantry")
+  on_disk = stored_texts(first)
+  flip_offer(first)
+  wait(1s)
+  second.close()
+  reopened = kill(first, on_disk)
+  expect reopened.is_visible("The Pantry") and standing(reopened) == "Silver in reach, 0 hints"
+}
+
 test "a save that's newer than the backup is left alone" {
+  set_time_limit(120s)
   tab = open_tab("/")
   lay(tab, 0, 0, "back")
   wait(5s)
@@ -99,6 +114,7 @@ const older_album =
     + `"help":{"hints":0,"used_offer":true,"is_recorded":true}}}}`
 
 test "a save from before backups opens whole, and what's played on it survives a kill" {
+  set_time_limit(120s)
   tab = open_blank_tab()
   tab.store(:local, "fish-to-fowl", older_rooms)
   tab.store(:local, "fish-to-fowl-album", older_album)

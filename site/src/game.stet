@@ -21,7 +21,7 @@ pub live current = @attempt.puzzle
 var history = undo.History<Attempt>.new()
 
 // The switch as this tab last had it, to tell when another tab turns it on.
-var was_offering = saves.shows_words
+var heard = saves.switch
 
 pub live can_undo = @history.can_undo()
 pub live can_redo = @history.can_redo()
@@ -94,16 +94,18 @@ fn walk_to(next_room: Room) {
 // What a kill took has come back, so the game starts from the save again.
 pub fn resume() {
   walk_to(saves.last_room)
-  @was_offering = saves.shows_words
+  @heard = saves.switch
   select(@current.first_spot())
 }
 
 // Another tab has saved.
 pub fn catch_up() {
+  showing = copy @attempt.id
   follow(saves.attempt_in(@room))
-  is_turned_on = saves.shows_words and not @was_offering
-  @was_offering = saves.shows_words
-  if is_turned_on and Window.is_visible() { see_offer() }
+  is_turned_on = saves.switch.was_turned_on_since(replace(edit @heard, saves.switch))
+  if is_turned_on and Window.is_visible() and @attempt.id == showing and see_offer() {
+    saves.keep_offer(@room, @attempt)
+  }
 }
 
 // If more than the help has changed, Undo would erase the other tab's work, so that's forgotten.
@@ -119,16 +121,16 @@ fn follow(latest: Attempt) {
 
 pub fn show_words(is_on: Bool) {
   saves.read_again()
-  if is_on { see_offer() }
-  @was_offering = is_on
+  if is_on and see_offer() { saves.keep_help(@room, @attempt) }
   saves.show_words(is_on)
+  @heard = saves.switch
 }
 
-// The switch has been turned on with this floor showing.
-fn see_offer() {
-  if @is_finished or @attempt.help.used_offer { return }
+// The switch has been turned on with this floor showing. Returns whether that's new help.
+fn see_offer() -> Bool {
+  if @is_finished or @attempt.help.used_offer { return false }
   @attempt.use_offer()
-  saves.keep_help(@room, @attempt)
+  true
 }
 
 pub fn lay(word: Str) {

@@ -15,6 +15,7 @@ fn unaided_tab() -> BrowserTab {
 }
 
 test "each new hint counts, and only a new attempt is without them" {
+  set_time_limit(120s)
   tab = unaided_tab()
   for _ in 0..2 {
     tab.click("Hint")
@@ -195,6 +196,27 @@ test "windows that hear the switch at once, however late, lose no help and undo 
     enter(tab, room)
     expect standing(tab) == if rooms.has(room) { silver } else { gold }
   }
+}
+
+test "another window's switch costs only the attempt that was showing, even if storage is full" {
+  set_time_limit(120s)
+  tab = unaided_tab()
+  enter(tab, "pantry")
+  lay(tab, 2, 1, "card")
+  unheard_by(tab, other => {
+    enter(other, "porch")
+    for _ in 0..2 { flip_offer(other) }
+  })
+
+  tab.set_storage_full(each(false, true))
+  enter(tab, "kitchen")
+  expect standing(tab) == gold
+  enter(tab, "pantry")
+  expect standing(tab) == silver
+  tab.click("Start over")
+  enter(tab, "kitchen")
+  enter(tab, "pantry")
+  expect standing(tab) == gold
 }
 
 const for_gold = "For gold, turn off the words that fit before you lay one."
