@@ -80,11 +80,11 @@ class Browser {
     return result
   }
 
-  // Every window is on screen, and a new tab hides the one that it opens over. `prepare` runs in
-  // the page before its own script.
-  async open({ newWindow = true, prepare = () => {} } = {}) {
+  // Opens the page in a new window, and leaves the others on screen. `prepare` runs in the page
+  // before its own script.
+  async open({ prepare = () => {} } = {}) {
     if (!this.#child) this.#start()
-    const { targetId } = await this.send("Target.createTarget", { url: "about:blank", newWindow })
+    const { targetId } = await this.send("Target.createTarget", { url: "about:blank", newWindow: true })
     const { sessionId } = await this.send("Target.attachToTarget", { targetId, flatten: true })
     const tab = new Tab((method, params) => this.send(method, params, sessionId))
     await tab.send("Page.enable")
