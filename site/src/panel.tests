@@ -219,6 +219,38 @@ test "another window's switch costs only the attempt that was showing, even if s
   expect standing(tab) == gold
 }
 
+type Hearing = at_once | once_back | at_next_move
+
+test "the switch costs gold just if the page was on screen at the time, whenever the page hears" {
+  set_time_limit(120s)
+  (is_away, flips, hearing) = (each(false, true), each(1, 2), each(Hearing.all))
+  tab = unaided_tab()
+  lay(tab, 0, 0, "back")
+  other = window_beside(tab, "other", "pantry")
+  if is_away { tab.hide() }
+  wait(1s)
+  for _ in 0..flips { flip_offer(other) }
+  save = other.stored(:local, "fish-to-fowl")
+  tab.store(:local, "fish-to-fowl", save, is_heard: hearing == :at_once)
+  wait(1s)
+  tab.show()
+  if hearing == :once_back {
+    tab.store(:local, "fish-to-fowl", none, is_heard: false)
+    tab.store(:local, "fish-to-fowl", save)
+  }
+
+  // Lifting nothing is a move.
+  if hearing == :at_next_move { tab.press_in(tile(0, 1), "backspace") }
+  expect tab.is_checked("Show the words that fit") == (flips == 1)
+  expect standing(tab) == if is_away { gold } else { silver }
+
+  // Once it's back, help counts as it did before.
+  wait(1s)
+  if flips == 1 { lay(tab, 0, 1, "buck") } else { flip_offer(open_tab("/")) }
+  wait(1s)
+  expect standing(tab) == silver
+}
+
 const for_gold = "For gold, turn off the words that fit before you lay one."
 
 test "the line about gold shows just while gold is in reach and the offer is on" {
