@@ -46,7 +46,7 @@ The brief leaves these open, and this is what was decided.
 ### Attempts and medals
 - Each room has its own attempt, which tabs share. Start over, a new cut and Play again each begin a new one, with no help taken. Start over works whenever a word is down or help has been taken.
 - Each hint counts one, unless the same hint is still showing. It stops showing when you select a tile or move.
-- The offer is used once a word is laid with "Show the words that fit" on, or the switch is turned on while the room's unfinished floor is showing. Tabs share the switch, so that includes the floor in every other window that's on screen, however soon the switch goes off again. A refused word, Redo, and the counts and marks on empty tiles are all free. So is coming into a room with the switch on, even if you read the offer.
+- The offer is used once a word is laid with "Show the words that fit" on, or the switch is turned on while the room's unfinished floor is showing. Tabs share the switch, so that includes the floor in every other window that's on screen, however soon the switch goes off again. A refused word, Redo, and the counts and marks on empty tiles are all free. So is coming into a room with the switch on, even if you read the offer, and so is returning to a page that wasn't on screen when it was turned on, whether that was hidden, frozen or left for another address.
 - Fill singles uses the offer too, whether the switch is on or off. It isn't a hint.
 - While gold is in reach and the switch is on, a line under the medal says to turn it off.
 - Lifting, Undo, Redo, reloading and changing rooms never take help back. When Undo or Redo crosses to another attempt, that one returns with all the help that it had.
@@ -113,7 +113,7 @@ The proofs cover the game's rules, in the code that the page runs, for every flo
 - That the built-in rooms can be read, that the courtyard always finds a new floor, and how many tiles it fixes and where.
 - All that the page shows and does, since the proofs stop at the functions that it calls: which ends the creatures are drawn from, the marks and counts, a hint's sentence, the keys, Undo, saving, two tabs at once, damaged saves and a phone's screen. The marks, and Fill singles with its Undo and Redo, are compared with a plain model over runs of random moves.
 - That every finish reaches the saved album, from any tab or an older save, and the album's order and Play again. Two tabs' medals and album are compared with a plain model over runs of random moves. A browser has no lock on its storage, so if you move in two tabs within a few milliseconds, one move can be lost.
-- That one click of the switch costs gold in every window on screen. A script tries three real windows, and a page test has their saves land at the worst moment.
+- That one click of the switch costs gold in every window on screen, and in no other. A script tries three real windows, Back and a frozen tab. Page tests have them hear late, and their saves land at the worst moment.
 - That work survives a kill. A script kills a real Chromium, and page tests take back its latest saves after runs of random moves. A power cut hasn't been tried.
 - That the album draws only the rows near the screen. Its speed was measured by hand: with all nine rooms and 200 Large floors, it opens in 0.2 to 0.5 s, or just under a second on a phone's screen with the processor slowed fourfold. A move takes as long as with an empty album.
 
@@ -127,7 +127,7 @@ It's all in site/src. The scripts in test/ play the built page in Chromium, for 
 | rooms, cutter, solver, hints | The built-in floors, new floors, the search and the advice |
 | proofs/solver | Why the search's dead ends are real |
 | ladder, anatomy, glaze, creature | From a word's distances to its picture |
-| game, switch, saves, backup, keys | The page's state |
+| game, switch, presence, saves, backup, keys | The page's state |
 | app, board, panel, bench, finale, house, help, album_dialog, medallion, titled_dialog, phrases | The views, and their sentences |
 
 The page uses Stet's look, icons, dialog, combobox, shortcuts, tooltips and extra/undo. It leaves out toasts, since a refusal or a hint should stay beside the word that it's about. It leaves out list_keys, which moves along one axis where the floor has two, and extra/zoomable, since the largest floor fits a phone, in the album too. The album is a gallery in a fixed order, with no columns to sort or filter, so it leaves out extra/data_table and uses a loop's `row_height`.

@@ -8,6 +8,7 @@ import ./floor { Floor, Spot }
 import ./hints
 import ./ladder { Scale }
 import ./phrases
+import ./presence
 import ./puzzle { Puzzle }
 import ./rooms { Room }
 import ./saves
@@ -102,8 +103,9 @@ pub fn resume() {
 pub fn catch_up() {
   showing = copy @attempt.id
   follow(saves.attempt_in(@room))
-  is_turned_on = saves.switch.was_turned_on_since(replace(edit @heard, saves.switch))
-  if is_turned_on and Window.is_visible() and @attempt.id == showing and see_offer() {
+  earlier = replace(edit @heard, saves.switch)
+  turned_on_at = @heard.turned_on_since(earlier, Clock.now()) else return
+  if presence.has_shown_since(turned_on_at) and @attempt.id == showing and see_offer() {
     saves.keep_offer(@room, @attempt)
   }
 }

@@ -251,6 +251,12 @@ test "the switch costs gold just if the page was on screen at the time, whenever
   expect standing(tab) == silver
 }
 
+test "an older page's switch costs gold too" {
+  tab = unaided_tab()
+  tab.store(:local, "fish-to-fowl", `{"shows_words": true}`)
+  expect standing(tab) == silver
+}
+
 const for_gold = "For gold, turn off the words that fit before you lay one."
 
 test "the line about gold shows just while gold is in reach and the offer is on" {
