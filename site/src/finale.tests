@@ -128,3 +128,22 @@ test "a finish says when the album keeps an equal or a better one" {
   fill(tab, finish_c)
   expect award(tab) == "Gold, 0 hints" and verdict(tab) == kept
 }
+
+const unsaved = "This finish couldn't be saved on this device."
+
+test "a finish isn't said to be kept until storage has had room for it" {
+  set_time_limit(120s)
+  tab = open_tab("/")
+  flip_offer(tab)
+  fill(tab, finish_a[..2])
+  tab.set_storage_full(true)
+  lay(tab, 2, 1, "bask")
+  expect award(tab) == "Gold, 0 hints" and verdict(tab) == unsaved and tab.is_visible("Dismiss")
+  tab.set_storage_full(false)
+  tab.click("Undo")
+  tab.click("Redo")
+  expect verdict(tab) == kept
+  tab.click("Start over")
+  tab.reload()
+  expect medals(tab) == ["doorstep Gold"]
+}
