@@ -28,14 +28,15 @@ function faintLabels(selector) {
     return 0.2126 * red + 0.7152 * green + 0.0722 * blue + 0.05
   }
 
-  const buttons = [...document.querySelectorAll(selector)].filter(it => it.innerText.trim())
-  if (buttons.length === 0) return "there are no buttons"
-  return buttons.flatMap(button => {
-    paintBehind(button)
+  const labels = [...document.querySelectorAll(`${selector}, ${selector} *`)]
+    .filter(it => [...it.childNodes].some(node => node instanceof Text && node.data.trim()))
+  if (labels.length === 0) return "there are no labels"
+  return labels.flatMap(label => {
+    paintBehind(label)
     const behind = luminance()
-    paint(getComputedStyle(button).color)
+    paint(getComputedStyle(label).color)
     const ratio = Math.max(behind / luminance(), luminance() / behind)
-    return ratio < 4.5 ? [`${button.innerText} has ${ratio.toFixed(1)}`] : []
+    return ratio < 4.5 ? [`${label.textContent} has ${ratio.toFixed(1)}`] : []
   }).join(", ")
 }
 
@@ -53,10 +54,22 @@ async function expectLegible(tab, selector) {
   }
 }
 
-await test("Dismiss can be read when storage is full", async browser => {
+// A tile's word has colors of its own, and a button that's disabled is meant to be faint.
+const buttons = "button:enabled:not(.tile)"
+
+await test("every button can be read, with Dismiss when storage is full", async browser => {
   const tab = await browser.open()
   await tab.run(fillStorage)
   await tab.finishDoorstep()
   await expect(() => tab.texts("#notices button"), "Dismiss")
-  await expectLegible(tab, "#notices button")
+  await expectLegible(tab, buttons)
+  for (const dialog of ["Floors", "Album", "How to play"]) {
+    await tab.click("button", dialog)
+    await expectLegible(tab, buttons)
+    await tab.click("dialog [aria-label=Close]")
+  }
+
+  await tab.enter("courtyard")
+  await tab.click("button", "Hint")
+  await expectLegible(tab, buttons)
 })

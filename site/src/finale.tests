@@ -1,7 +1,8 @@
 import test_tabs { BrowserTab, css, open_tab, wait }
+import ./album { Album }
 import ./helpers {
-  award, fill, finish_a, finish_b, finish_c, flip_offer, lay, medals, standing, tile, unheard_by,
-  verdict,
+  award, enter, fill, finish_a, finish_b, finish_c, flip_offer, lay, medals, pantry_finish,
+  standing, tile, unheard_by, verdict,
 }
 
 with test_tabs
@@ -146,4 +147,47 @@ test "a finish isn't said to be kept until storage has had room for it" {
   tab.click("Start over")
   tab.reload()
   expect medals(tab) == ["doorstep Gold"]
+}
+
+// What happens between finishing the Doorstep and finishing the Pantry.
+type Interlude = nothing | room_is_made | storage_fills | other_tab_finishes
+
+// The line on a floor that's lying finished has to agree with what a reload would find.
+fn expect_true_verdict(tab: BrowserTab, room: Str) {
+  stored = Album.read(tab.stored(:local, "fish-to-fowl-album") else "")
+  expect verdict(tab) == if stored?.best(room) is none { unsaved } else { kept }
+}
+
+test "each finish says that it's kept just when it's stored, whenever storage is full" {
+  set_time_limit(120s)
+  (is_full, interlude) = each(
+    (true, Interlude.nothing),
+    (true, Interlude.room_is_made),
+    (false, Interlude.storage_fills),
+    (true, Interlude.other_tab_finishes),
+  )
+
+  tab = open_tab("/")
+  tab.set_storage_full(is_full)
+  fill(tab, finish_a)
+  expect_true_verdict(tab, "doorstep")
+  tab.set_storage_full(interlude is :nothing | :storage_fills)
+  if interlude == :other_tab_finishes {
+    other = open_tab("/")
+    fill(other, finish_a)
+    wait(1s)
+    expect_true_verdict(tab, "doorstep")
+  }
+
+  enter(tab, "pantry")
+  fill(tab, pantry_finish)
+  expect_true_verdict(tab, "pantry")
+  enter(tab, "doorstep")
+  expect_true_verdict(tab, "doorstep")
+
+  // Once there's room, any move saves them both.
+  tab.set_storage_full(false)
+  tab.click("Start over")
+  tab.reload()
+  expect medals(tab) == ["doorstep Silver", "pantry Silver"]
 }
