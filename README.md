@@ -60,7 +60,7 @@ The brief leaves these open, and this is what was decided.
 - Play again goes to an entry's room and sets out that floor with only its fixed tiles. One Undo brings back what the room had.
 - A floor that's lying finished in any room enters the album when the page opens, which is how an older save's get there.
 - An entry that's damaged, or isn't a true finish of its floor, is dropped and costs nothing else. The album is saved apart from the rooms, so a tab that still runs an older page can't erase it. If its text isn't JSON at all, it starts again from the floors that are lying finished, without a notice.
-- The finish says that the album kept it whenever the album has the same words with as good a result, even from an earlier attempt.
+- The finish says that the album kept it whenever the album has the same words with as good a result, even from an earlier attempt. If those couldn't be stored, as when storage is full, it says "This finish couldn't be saved on this device." Each move tries again, until the page is closed or reloaded.
 
 ### If the browser is killed
 - Words, help and finishes that are five seconds old survive a force quit or a crash. Each save is backed up to a file in the browser's storage, which is usually on disk in a fraction of a second.
@@ -114,6 +114,7 @@ The proofs cover the game's rules, in the code that the page runs, for every flo
 - All that the page shows and does, since the proofs stop at the functions that it calls: which ends the creatures are drawn from, the marks and counts, a hint's sentence, the keys, Undo, saving, two tabs at once, damaged saves and a phone's screen. The marks, and Fill singles with its Undo and Redo, are compared with a plain model over runs of random moves.
 - That every finish reaches the saved album, from any tab or an older save, and the album's order and Play again. Two tabs' medals and album are compared with a plain model over runs of random moves. A browser has no lock on its storage, so if you move in two tabs within a few milliseconds, one move can be lost.
 - That one click of the switch costs gold in every window on screen, and in no other. A script tries three real windows, Back and a frozen tab. Page tests have them hear late, and their saves land at the worst moment.
+- That a finish is only called kept once it's stored, and that every button's label has a contrast of 4.5 to 1, in light and dark.
 - That work survives a kill. A script kills a real Chromium, and page tests take back its latest saves after runs of random moves. A power cut hasn't been tried.
 - That the album draws only the rows near the screen. Its speed was measured by hand: with all nine rooms and 200 Large floors, it opens in 0.2 to 0.5 s, or just under a second on a phone's screen with the processor slowed fourfold. A move takes as long as with an empty album.
 

@@ -16,8 +16,9 @@
   --coral: light-dark(#c2412d, #ff8f78);
 }
 
-button:not(.primary, .ghost, .plain) { background: var(--button) }
+button:not(.primary, .ghost, .plain) { background: var(--button); color: var(--foreground) }
 button:not(.primary, .ghost, .plain):hover { background: var(--rule) }
+#notices button { padding-inline: 0.6rem; text-decoration: none }
 input:not([type="checkbox"], [type="range"]) { background: light-dark(#fff, #131a2a) }
 
 html, body { background: var(--plaster) }

@@ -10,6 +10,8 @@ import ./saves
 pub view Finale(finish: Finish) {
   live next_room =
     Room.all.first_where(room => not saves.puzzle_in(room).floor.is_complete()) else Room.courtyard
+  live place = finish.place()
+  live verdict = phrases.verdict(finish, saves.album.best(@place), saves.stored_album.best(@place))
 
   <section class="finale" aria-label="Finished" tabindex="-1" autofocus>
     <h3>"Fins into wings!"</h3>
@@ -18,7 +20,7 @@ pub view Finale(finish: Finish) {
       "{game.fish} became {game.bird} across {finish.puzzle.floor.tiles.size} tiles, "
       "in {phrases.different_words(finish)}."
     </p>
-    <div class="verdict">{phrases.verdict(finish, saves.album.best(finish.place()))}</div>
+    <div class="verdict">{@verdict}</div>
     if @next_room != game.room {
       <button type="button" class="primary" on.click={game.enter(@next_room)}>
         "On to {@next_room.title}"

@@ -191,3 +191,18 @@ test "each finish says that it's kept just when it's stored, whenever storage is
   tab.reload()
   expect medals(tab) == ["doorstep Silver", "pantry Silver"]
 }
+
+test "a better finish that couldn't be saved isn't taken for the one that was" {
+  set_time_limit(120s)
+  tab = open_tab("/")
+  fill(tab, finish_a)
+  tab.click("Start over")
+  flip_offer(tab)
+  tab.set_storage_full(true)
+  fill(tab, finish_a)
+  expect award(tab) == "Gold, 0 hints" and verdict(tab) == unsaved
+  tab.click("Start over")
+  fill(tab, finish_b)
+  expect verdict(tab)
+    == "Not kept. The album has a better finish: gold, 0 hints, 7 different words."
+}

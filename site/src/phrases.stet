@@ -74,11 +74,17 @@ pub fn hints_taken(help: Help) -> Text {
 
 pub fn different_words(finish: Finish) -> Text { "{finish.different_words()} different words" }
 
-// `best` is what the album has for the floor that was finished.
-pub fn verdict(finish: Finish, best: Finish?) -> Text {
+// `best` is what the album has for the floor that was finished, and `stored` is what it would have
+// after a reload.
+pub fn verdict(finish: Finish, best: Finish?, stored: Finish?) -> Text {
   kept = best else return "This finish isn't in the album."
   is_tied = not kept.beats(finish)
-  if is_tied and kept.puzzle.floor == finish.puzzle.floor { return "The album kept this finish." }
+  if is_tied and kept.puzzle.floor == finish.puzzle.floor {
+    is_saved =
+      stored is some(it) and it.puzzle.floor == finish.puzzle.floor and not finish.beats(it)
+    if is_saved { return "The album kept this finish." }
+    return "This finish couldn't be saved on this device."
+  }
 
   merits = "{kept.help.medal().name}, {hints_taken(kept.help)}, {different_words(kept)}"
   "Not kept. The album has {if is_tied { "an equal" } else { "a better" }} finish: {merits}."

@@ -73,10 +73,14 @@ const all_keys: List<Text> = offer_keys + [rooms_key, album_key]
 live slot = storage.slot(rooms_key, Saved {}, from_text: Saved.read, on.outside_change: take_in())
 live album_slot = storage.slot(album_key, Album(), from_text: Album.read)
 
+// A slot shows a change even if it couldn't save it. This one has only what's stored.
+live stored_album_slot = storage.slot(album_key, Album(), from_text: Album.read)
+
 var offers_seen = backup.stored(offer_keys)
 live other_windows = storage.watch(offer_prefix, on.outside_change: read_offers())
 
 pub live album = @album_slot.value
+pub live stored_album = @stored_album_slot.value
 pub live last_room = Room.from_name(@slot.value.last_room) else Room.doorstep
 pub live shows_words = @slot.value.shows_words
 pub live switch = Switch { is_on: @shows_words, turned_on_at: @slot.value.turned_on_at }
@@ -92,6 +96,7 @@ pub fn show_words(is_on: Bool) {
 // A tab can miss another's save, as when it's frozen. If this finds one, the game catches up.
 pub fn read_again() {
   @album_slot.read_again()
+  @stored_album_slot.read_again()
   @slot.read_again()
   read_offers()
 }
@@ -121,9 +126,8 @@ pub fn attempt_in(room: Room) -> Attempt {
 // A floor and its help are saved together, so no tab can find one without the other.
 pub fn keep(room: Room, attempt: Attempt) {
   // If storage was full at the last finish, this may be about to replace its only saved copy.
-  if @album_slot.has_failed {
-    @album_slot.change(_ => {})
-  }
+  // Another tab may have added to the album since, and then `change` would go on failing.
+  if @album_slot.has_failed { @album_slot.set(@stored_album.joined(@album)) }
 
   collect(room, attempt)
   @slot.change(saved => {
