@@ -216,3 +216,47 @@ test "the offered words and the portrait show their own creatures" {
   tab.click(tile(2, 2))
   expect tab.attribute(css(".portrait .ground"), "fill") == "#58b0b0ff"
 }
+
+fn phone() -> BrowserTab {
+  tab = open_blank_tab()
+  tab.add_touch_screen()
+  tab.visit("/")
+  tab.resize(390, 844)
+  tab
+}
+
+const tray = "[role=listbox]"
+
+// The offered words that are in full view.
+fn in_view(tab: BrowserTab) -> List<Text> {
+  frame = tab.bounding_box(css(tray))
+  var words = List<Text>()
+  all_words = offered(tab)
+  for index, box in tab.bounding_boxes(css("[role=option]")) {
+    is_across = frame.x <= box.x and box.x + box.width <= frame.x + frame.width
+    is_down = frame.y <= box.y and box.y + box.height <= frame.y + frame.height
+    if is_across and is_down { words.push(all_words[index]) }
+  }
+
+  words
+}
+
+fn swipe_to_boss(tab: BrowserTab) {
+  tab.tap(tile(1, 0))
+  tab.finger_down(css(tray), 350.0, 30.0)
+  tab.finger_move(css(tray), 0.0, 30.0)
+  tab.finger_up()
+  wait(1s)
+  expect in_view(tab).has("BOSS") and not in_view(tab).has(offered(tab)[0])
+}
+
+test "on a phone, the next tile's offer starts at its first word" {
+  set_time_limit(120s)
+  tab = phone()
+  swipe_to_boss(tab)
+  tab.tap(tile(0, 1))
+  expect in_view(tab)[0] == "BUCK"
+  swipe_to_boss(tab)
+  tab.tap(css("[role=option]", text: "BOSS"))
+  expect selected(tab) == "tile-0-0" and in_view(tab)[0] == "BASS"
+}
