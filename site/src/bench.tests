@@ -260,3 +260,73 @@ test "on a phone, the next tile's offer starts at its first word" {
   tab.tap(css("[role=option]", text: "BOSS"))
   expect selected(tab) == "tile-0-0" and in_view(tab)[0] == "BASS"
 }
+
+// What may happen while the offer is scrolled. The Pantry's twin tiles offer the same words.
+table Event      | starts_over: Bool {
+  other_tile     | true
+  twin_tile      | true
+  letter_typed   | true
+  word_used_up   | true
+  same_tile      | false
+  album_opened   | false
+  move_elsewhere | false
+}
+
+fn happen(tab: BrowserTab, event: Event) {
+  match event {
+    :other_tile => tab.click(tile(1, 0))
+    :twin_tile => tab.click(tile(1, 1))
+    :letter_typed => tab.press_in(tile(0, 0), "h")
+    :word_used_up => {
+      other = open_tab("/")
+      for (row, column) in [(0, 2), (1, 3)] { lay(other, row, column, "hark") }
+    }
+    :same_tile => tab.click(tile(0, 0))
+    :album_opened => for button in ["Album", "Close"] { tab.click(button) }
+    :move_elsewhere => enter(open_tab("/"), "porch")
+  }
+
+  wait(1s)
+}
+
+test "the offer goes back to its first word just when the tile or its words change" {
+  set_time_limit(120s)
+  (event, is_arrowed) = (each(Event.all), each(false, true))
+  tab = open_tab("/")
+  tab.resize(320, 844)
+  enter(tab, "pantry")
+  tab.click(tile(0, 0))
+  if is_arrowed {
+    for _ in 0..7 { tab.press_in("Word", "down") }
+  } else {
+    tab.scroll_by(css(tray), 400.0, 0.0)
+  }
+
+  wait(1s)
+  scrolled = in_view(tab)
+  expect scrolled[0] != offered(tab)[0]
+  happen(tab, event)
+  if not event.starts_over {
+    expect in_view(tab) == scrolled
+    return
+  }
+
+  (first, id) = (offered(tab)[0], selected(tab) else "")
+  expect in_view(tab)[0] == first
+  tab.press_in("Word", "enter")
+  expect tab.texts(css("#{id} .word")) == [first]
+}
+
+test "a wide screen's offer goes back to the top too, and the page stays where it is" {
+  set_time_limit(120s)
+  tab = open_tab("/")
+  tab.resize(1280, 700)
+  enter(tab, "gallery")
+  tab.click(tile(2, 2))
+  tab.scroll_by(css(tray), 0.0, 300.0)
+  wait(1s)
+  expect in_view(tab)[0] != offered(tab)[0]
+  top = tab.bounding_box(css(tray)).y
+  tab.click(tile(3, 1))
+  expect in_view(tab)[0] == offered(tab)[0] and tab.bounding_box(css(tray)).y == top
+}
