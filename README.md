@@ -35,6 +35,7 @@ The brief leaves these open, and this is what was decided.
 - A saved floor that's damaged is dropped, and a damaged courtyard plan gives way to the courtyard's first floor. The other rooms keep their work, unless the save isn't a JSON object at all.
 - The list has 2,232 four-letter words. It was written out for this page and not checked against a dictionary, so it lacks some real ones. A tile can be marked impossible though one of those would fit.
 - Start over, a new cut and Play again don't ask first. Undo takes them back, until you reload or leave the room, or another tab moves there.
+- The offer goes back to its first word whenever another tile is selected or its words change. Otherwise it stays where it was scrolled.
 - In the word field, Ctrl+Z belongs to the field.
 
 ### Fill singles

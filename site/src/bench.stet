@@ -95,8 +95,7 @@ fn lift(spot: Spot) {
 }
 
 view WordField() {
-  // The list picks again at each repeat of Enter. It hears a key before the handlers here do, so
-  // this lets only the first press through.
+  // The list picks again at each repeat of Enter. This lets only the first press through.
   var is_enter_held = false
 
   live is_offering = saves.shows_words and not (@neighbors.is_empty() and game.draft.is_empty())
@@ -106,30 +105,53 @@ view WordField() {
     else => List<Text>()
   }
 
+  live shown: List<Text> = @offered[..min(@offered.size, max_shown)]
+  live list =
+    combobox.choices(@shown, mode: :always_open, on.pick: if not @is_enter_held { pick(value) })
+
+  // A new offer starts at its first word, which is the one that Enter lays. It's drawn afresh and
+  // not scrolled back, since a swipe that's still coasting would carry it off again.
+  live offer_key = (game.room, game.selected, @offered)
+
+  task choose_first {
+    restart on @offer_key
+
+    @list.start_over()
+  }
+
   <form class="entry" on.submit={game.lay(game.draft)} on.keydown.escape={keys.focus_floor()}>
     <button class="primary" disabled={game.draft.is_empty()}>"Lay"</button>
-    <combobox.Combobox
+    <input
+      type="text"
       id="word"
+      role="combobox"
       aria-label="Word"
+      aria-autocomplete="list"
+      aria-controls={@list.id}
+      aria-expanded={@list.is_showing}
+      aria-activedescendant={@list.active_id}
       placeholder={if @word is none { "Type a word" } else { "Type another" }}
+      autocomplete="off"
       autocapitalize="characters"
       spellcheck="false"
-      mode={:always_open}
-      text={game.draft}
-      options={@offered[..min(@offered.size, max_shown)]}
-      no_options=""
-      popup_label="Words that fit"
+      value={game.draft}
       on.input={game.set_draft(value)}
-      on.keydown={@is_enter_held = event.key == "Enter"}
+      on.keydown={
+        _ = @list.press(event)
+        @is_enter_held = event.key == "Enter"
+      }
       on.keyup={if event.key == "Enter" { @is_enter_held = false }}
-      on.blur={@is_enter_held = false}
-      on.pick={if not @is_enter_held { pick(value) }}
-    >
+      on.blur={
+        @list.close()
+        @is_enter_held = false
+      }
+    />
+    <combobox.Listbox key={@offer_key} list={@list} popup_label="Words that fit">
       view row(option) {
         <Picture percent_bird={game.scale.place(option)?.percent_bird()}/>
         <span class="option-word">{option}</span>
       }
-    </combobox.Combobox>
+    </combobox.Listbox>
     <Complaint/>
     if @offered.size > max_shown {
       <p class="more">"Keep typing to see the other {@offered.size - max_shown}."</p>
