@@ -103,6 +103,7 @@ The proofs cover the game's rules, in the code that the page runs, for every flo
 - An attempt that was saved with no record of its help counts as "help not recorded" exactly when it's opened with a word of yours down.
 - One finish beats another exactly as the rules above say. Counting their different words is only tested.
 - After a finish is added, the album has an entry for its floor, and no other entry has changed. An entry is only ever replaced by a better one. That the new entry can be read back is checked on every call.
+- When two albums are joined, as after a kill, none of the older one's floors is lost or left with a worse finish. That the later one's finishes get in is only tested.
 - Rule 6 as a whole isn't proved, since saving the album and loading it are only tested. It's also only tested that an entry has the words that you laid, that a better finish replaces a worse one and keeps its own medal, and which floors count as the same.
 - Whatever the save holds, every floor in the album is complete, keeps rules 1 and 2, and has its puzzle's fixed words. That a room's entry is checked against that room's own puzzle is only tested.
 

@@ -87,10 +87,21 @@ pub fn Album.add(edit self, finish: Finish) {
   @entries[place] = entry
 }
 
+// Whether it has every floor that `other` has, with a finish that's no worse.
+spec fn Album.covers(self, other: Album) -> Bool {
+  every place: Text {
+    if other.best(place) is some(was) { @best(place) is some(now) and not was.beats(now) }
+  }
+}
+
 // This album, with each of `later`'s finishes added in turn.
 pub fn Album.joined(self, later: Album) -> Album {
+  claim result.covers(self)
+
   var album = copy self
   for place, entry in later.entries {
+    invariant album.covers(self)
+
     if @entries.get(place) != entry and entry.finish(place) is some(finish) { album.add(finish) }
   }
 
