@@ -6,10 +6,10 @@ Choose a tile, and then type a word or pick one of those on offer. For a harder 
 
 Each finish earns a medal, by how little help it took. The **Album** keeps your best finish of every floor, and lets you play it again.
 
-    stet run --watch    # serves it at http://127.0.0.1:8080
-    stet test --scripts # needs Node 22.15 or later, and Chromium
+    stet run --watch       # serves it at http://127.0.0.1:8080
+    stet test --scripts    # needs Node 22.15 or later, and Chromium
     stet prove
-    stet release        # writes the site to site/dist
+    stet release           # writes the site to site/dist
 
 It's written in Stet, whose pages are experimental. It has only been tried in Chromium.
 
@@ -18,8 +18,8 @@ It's written in Stet, whose pages are experimental. It has only been tried in Ch
 2. Every word is on the built-in list, and appears at most twice. Fixed tiles count.
 3. Each floor is cut from a completed arrangement, and its fixed tiles never change. Any way of filling it that keeps the rules finishes it.
 4. An empty tile is marked impossible only when no listed word fits its filled neighbors.
-5. A finish never shows less help than its attempt took.
-6. Nothing that you do, in any tab, loses a floor from the album or replaces it with a worse finish.
+5. A medal counts all the help that its attempt took, and none that it didn't.
+6. A finish that the page calls kept stays in the album, whatever you do in any tab, until a better one replaces it.
 7. Every floor in the album is complete, keeps rules 1 and 2, and has its puzzle's fixed words.
 8. A press of Fill singles fills only tiles that said "1 word fits", each with that word, and changes no other tile.
 9. One Undo lifts everything that a press laid, and one Redo puts it all back.
@@ -32,6 +32,8 @@ The brief leaves these open, and this is what was decided.
 - A hint says that a floor can't be finished only when that's known. If its search gives up, it says that no way has turned up.
 - Where one lift isn't enough, a hint names the first of your words, in reading order, that leaves no way to finish. That may not lead to the fewest lifts.
 - A tab follows what another does in the same room, even when that cuts a new floor. If it only finds out as you move, it shows the newer floor and asks you to move again.
+- While storage is full, a notice says so, and words and help only last until the page is closed or reloaded.
+- A tab that still runs an older page can't save its floors once a newer one has turned the switch on. It says so, and a reload mends it. Its finishes still reach the album.
 - A saved floor that's damaged is dropped, and a damaged courtyard plan gives way to the courtyard's first floor. The other rooms keep their work, unless the save isn't a JSON object at all.
 - The list has 2,232 four-letter words. It was written out for this page and not checked against a dictionary, so it lacks some real ones. A tile can be marked impossible though one of those would fit.
 - Start over, a new cut and Play again don't ask first. Undo takes them back, until you reload or leave the room, or another tab moves there.
@@ -67,7 +69,7 @@ The brief leaves these open, and this is what was decided.
 - Words, help and finishes that are five seconds old survive a force quit or a crash. Each save is backed up to a file in the browser's storage, which is usually on disk in a fraction of a second.
 - They come back a moment after the page opens, and it goes to the room that was last played. That costs no help, even if the switch comes back on.
 - A move that's made in that moment gives way to what comes back. Its help still counts, and a finish stays in the album, with the medal that was showing.
-- The backup needs IndexedDB. If the browser refuses that, has no room in it, or can't read the backup when the page next opens, a kill can still lose the last minute or so, and nothing says so. The same goes for work in a tab that still runs an older page, unless a newer one is open too.
+- The backup needs IndexedDB. If the browser refuses that, has no room in it, or can't read the backup when the page next opens, a kill can still lose the last minute or so, and nothing says so. The same goes for a move that's made in the instant before the last tab closes, and for work in a tab that still runs an older page, unless a newer one is open too.
 
 ## What's proved
 The proofs cover the game's rules, in the code that the page runs, for every floor and every move. What the page does around them is only tested: what it shows, its buttons and keys, Undo, saving and other tabs. The proofs also don't show that the page never panics, or that a search ends.
@@ -99,7 +101,7 @@ The proofs cover the game's rules, in the code that the page runs, for every flo
 **Medals and the album**
 - The medal matches the help on record: gold for none, silver for the offer alone, and bronze for any hint or for help that wasn't recorded. More help never earns a better medal.
 - A new attempt has only its fixed tiles and no help. Recording a hint adds exactly one, and adding to an attempt's record never takes help away.
-- Rule 5 as a whole isn't proved. That all your help gets on record, and stays there through Undo, reloads and other tabs, is only tested.
+- Rule 5 as a whole isn't proved. That just the help that you took gets on record, and stays there through Undo, reloads, kills and other tabs, is only tested.
 - An attempt that was saved with no record of its help counts as "help not recorded" exactly when it's opened with a word of yours down.
 - One finish beats another exactly as the rules above say. Counting their different words is only tested.
 - After a finish is added, the album has an entry for its floor, and no other entry has changed. An entry is only ever replaced by a better one. That the new entry can be read back is checked on every call.
@@ -132,5 +134,7 @@ It's all in site/src. The scripts in test/ play the built page in Chromium, for 
 | ladder, anatomy, glaze, creature | From a word's distances to its picture |
 | game, switch, presence, saves, backup, keys | The page's state |
 | app, board, panel, bench, finale, house, help, album_dialog, medallion, titled_dialog, phrases | The views, and their sentences |
+
+Saves are backed up by backup.stet and not by Stet's `:unsent` area, which would move them to other keys, and would let a move in the first moment overwrite what a kill took.
 
 The page uses Stet's look, icons, dialog, combobox, shortcuts, tooltips and extra/undo. It leaves out toasts, since a refusal or a hint should stay beside the word that it's about. It leaves out list_keys, which moves along one axis where the floor has two, and extra/zoomable, since the largest floor fits a phone, in the album too. The album is a gallery in a fixed order, with no columns to sort or filter, so it leaves out extra/data_table and uses a loop's `row_height`.
