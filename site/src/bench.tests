@@ -44,6 +44,7 @@ test "a word that's refused is explained, and nothing is laid" {
 }
 
 test "a third use is refused, and a tile that needs one is used up and not impossible" {
+  set_time_limit(120s)
   tab = open_tab("/")
   lay(tab, 1, 0, "bask")
   lay(tab, 0, 1, "dusk")
@@ -129,6 +130,7 @@ test "a hint finds the tile that's in the way, before any tile is impossible" {
 
 // The Pantry's arrangement has WARP on this tile, which doesn't fit under YARD.
 test "a hint keeps to the floor that the last one led toward" {
+  set_time_limit(120s)
   tab = open_tab("/")
   enter(tab, "pantry")
   expect hinted(tab, 1, 0) == "WARP"

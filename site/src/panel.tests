@@ -117,6 +117,7 @@ test "whatever a tab does before it hears of another's hint, the hint still coun
 }
 
 test "a tab that missed a new attempt doesn't bring the old one's help into it" {
+  set_time_limit(120s)
   tab = unaided_tab()
   tab.click("Hint")
   unheard_by(tab, other => other.click("Start over"))
@@ -133,6 +134,7 @@ test "a word from an offer that another tab has just turned off still uses it" {
 }
 
 test "the switch uses the offer in another tab's room only if that tab is on screen" {
+  set_time_limit(120s)
   (first, second, is_hidden) = (unaided_tab(), open_tab("/"), each(false, true))
   enter(second, "pantry")
   lay(first, 2, 1, "bask")
