@@ -11,8 +11,6 @@ Each finish earns a medal, by how little help it took. The **Album** keeps your 
     stet prove
     stet release           # writes the site to site/dist
 
-It's written in Stet, whose pages are experimental. It has only been tried in Chromium.
-
 ## The rules
 1. Every pair of filled tiles that share an edge differs in exactly one position.
 2. Every word is on the built-in list, and appears at most twice. Fixed tiles count.
@@ -30,12 +28,9 @@ The brief leaves these open, and this is what was decided.
 - A word's distance from an end is the length of the shortest ladder through the list. One that's 1 step from the fish and 3 from the bird is a quarter bird. A word that no ladder reaches, such as ECHO, is drawn as an egg.
 - A floor's ends are at least four steps apart, so a creature differs from its neighbor by at most a quarter of the way. The Pantry is the exception: CARP is three steps from HAWK, so it changes by thirds.
 - A hint says that a floor can't be finished only when that's known. If its search gives up, it says that no way has turned up.
-- Where one lift isn't enough, a hint names the first of your words, in reading order, that leaves no way to finish. That may not lead to the fewest lifts.
+- Where one lift isn't enough, a hint goes through those of your words that differ from the arrangement, in reading order, and names the first that leaves no way to finish.
 - A tab follows what another does in the same room, even when that cuts a new floor. If it only finds out as you move, it shows the newer floor and asks you to move again.
-- While storage is full, a notice says so, and words and help only last until the page is closed or reloaded.
-- A tab that still runs an older page can't save its floors once a newer one has turned the switch on. It says so, and a reload mends it. Its finishes still reach the album.
-- A saved floor that's damaged is dropped, and a damaged courtyard plan gives way to the courtyard's first floor. The other rooms keep their work, unless the save isn't a JSON object at all.
-- The list has 2,232 four-letter words. It was written out for this page and not checked against a dictionary, so it lacks some real ones. A tile can be marked impossible though one of those would fit.
+- A saved floor that's damaged is dropped, and a damaged courtyard plan gives way to the courtyard's first floor. The other rooms keep their work.
 - Start over, a new cut and Play again don't ask first. Undo takes them back, until you reload or leave the room, or another tab moves there.
 - The offer goes back to its first word whenever another tile is selected or its words change. Otherwise it stays where it was scrolled.
 - In the word field, Ctrl+Z belongs to the field.
@@ -62,14 +57,26 @@ The brief leaves these open, and this is what was decided.
 - The nine rooms come first, in order. Courtyard floors follow, with the last one added first. A better finish of a floor doesn't move it.
 - Play again goes to an entry's room and sets out that floor with only its fixed tiles. One Undo brings back what the room had.
 - A floor that's lying finished in any room enters the album when the page opens, which is how an older save's get there.
-- An entry that's damaged, or isn't a true finish of its floor, is dropped and costs nothing else. The album is saved apart from the rooms, so a tab that still runs an older page can't erase it. If its text isn't JSON at all, it starts again from the floors that are lying finished, without a notice.
+- An entry that's damaged, or isn't a true finish of its floor, is dropped and costs nothing else. The album is saved apart from the rooms, so a tab that still runs an older page can't erase it.
 - The finish says that the album kept it whenever the album has the same words with as good a result, even from an earlier attempt. If those couldn't be stored, as when storage is full, it says "This finish couldn't be saved on this device." Each move tries again, until the page is closed or reloaded.
 
 ### If the browser is killed
 - Words, help and finishes that are five seconds old survive a force quit or a crash. Each save is backed up to a file in the browser's storage, which is usually on disk in a fraction of a second.
 - They come back a moment after the page opens, and it goes to the room that was last played. That costs no help, even if the switch comes back on.
-- A move that's made in that moment gives way to what comes back. Its help still counts, and a finish stays in the album, with the medal that was showing.
-- The backup needs IndexedDB. If the browser refuses that, has no room in it, or can't read the backup when the page next opens, a kill can still lose the last minute or so, and nothing says so. The same goes for a move that's made in the instant before the last tab closes, and for work in a tab that still runs an older page, unless a newer one is open too.
+
+## Known limits
+- Stet's pages are experimental, and this one has only been tried in Chromium.
+- The list of 2,232 four-letter words was written for this page and not checked against a dictionary. A tile can be marked impossible though a real word would fit.
+- On a phone held sideways, Hint's sentence is below the screen.
+- In high contrast, fixed tiles look like the player's.
+- If the offer has been swiped along, Enter in the empty field still lays its first word, which may be out of sight.
+- Hints may not lead to the fewest lifts. If a search gives up, a hint may name a tile that isn't in the way.
+- While storage is full, a notice says so, and words and help only last until the page is closed or reloaded.
+- A save that isn't a JSON object, or that names a room twice, loses every room's work. An album that isn't JSON starts again from the floors that are lying finished, without a notice.
+- If you move in two tabs within a few milliseconds, one move can be lost.
+- A tab that still runs the page from before backups can't save its floors once today's page has turned the switch on. It says so, and a reload mends it. Its finishes still reach the album.
+- After a kill, a move that's made before your work is back gives way to it. Its help still counts, and a finish stays in the album, with the medal that was showing.
+- A kill can still lose the last minute or so, with no warning, if the browser refuses IndexedDB, has no room in it, or can't read the backup. So can a move in the instant before the last tab closes, or in a tab from before backups while no newer one is open. A power cut hasn't been tried.
 
 ## What's proved
 The proofs cover the game's rules, in the code that the page runs, for every floor and every move. What the page does around them is only tested: what it shows, its buttons and keys, Undo, saving and other tabs. The proofs also don't show that the page never panics, or that a search ends.
@@ -113,13 +120,13 @@ The proofs cover the game's rules, in the code that the page runs, for every flo
 - The ladder distances, from every fish and every bird to every word, and the drawings that are made from them.
 - That a floor changes gradually. For every pair of ends that are four or more steps apart, and every two words that may be neighbors, the creatures differ by at most a quarter. The order in which the search tries words, which keeps a floor even, is tested on examples.
 - That the search finds a way before it gives up, and that following the hints finishes a floor. The search is compared with trying every word.
-- That the tile to lift is in the way, so that some of your other tiles could be finished without it and not with it. If a search gives up, a hint may name one that isn't.
+- That the tile to lift is in the way, so that some of your other tiles could be finished without it and not with it.
 - That the built-in rooms can be read, that the courtyard always finds a new floor, and how many tiles it fixes and where.
 - All that the page shows and does, since the proofs stop at the functions that it calls: which ends the creatures are drawn from, the marks and counts, a hint's sentence, the keys, Undo, saving, two tabs at once, damaged saves and a phone's screen. The marks, and Fill singles with its Undo and Redo, are compared with a plain model over runs of random moves.
-- That every finish reaches the saved album, from any tab or an older save, and the album's order and Play again. Two tabs' medals and album are compared with a plain model over runs of random moves. A browser has no lock on its storage, so if you move in two tabs within a few milliseconds, one move can be lost.
+- That every finish reaches the saved album, from any tab or an older save, and the album's order and Play again. Two tabs' medals and album are compared with a plain model over runs of random moves.
 - That one click of the switch costs gold in every window on screen, and in no other. A script tries three real windows, Back and a frozen tab. Page tests have them hear late, and their saves land at the worst moment.
 - That a finish is only called kept once it's stored, and that every button's label has a contrast of 4.5 to 1, in light and dark.
-- That work survives a kill. A script kills a real Chromium, and page tests take back its latest saves after runs of random moves. A power cut hasn't been tried.
+- That work survives a kill. A script kills a real Chromium, and page tests take back its latest saves after runs of random moves.
 - That the album draws only the rows near the screen. Its speed was measured by hand: with all nine rooms and 200 Large floors, it opens in 0.2 to 0.5 s, or just under a second on a phone's screen with the processor slowed fourfold. A move takes as long as with an empty album.
 
 ## The code
