@@ -48,6 +48,17 @@ await Promise.all([
     await expect(() => tab.standing(), "The Doorstep | Bronze in reach 1 hint")
   }),
 
+  test("what's played after one kill survives another", async browser => {
+    await (await openUnaided(browser)).lay(0, 0, "BACK")
+    const second = await killAndOpen(browser)
+    await expect(() => second.texts("#tile-0-0 .word"), "BACK")
+    await second.lay(0, 1, "BUCK")
+    await second.click("button", "Hint")
+    const third = await killAndOpen(browser)
+    await expect(() => third.texts(".tile:not(.fixed) .word"), "BACK | BUCK")
+    await expect(() => third.standing(), "The Doorstep | Bronze in reach 1 hint")
+  }),
+
   test("playing before the backup is read loses no older work, and no help", async browser => {
     const first = await openUnaided(browser)
     await first.finishDoorstep()

@@ -1,7 +1,7 @@
 import json
 import test_tabs { BrowserTab, css, open_blank_tab, open_tab, wait }
 import ./album { Album }
-import ./helpers { enter, fill, finish_a, lay, pantry_finish, shown, standing, unheard_by }
+import ./helpers { cards, enter, fill, finish_a, lay, pantry_finish, shown, standing, unheard_by }
 import ./medals { Help, no_help, unrecorded }
 import ./puzzle { Puzzle }
 
@@ -21,13 +21,6 @@ fn tab_with(finishes: [Finish]) -> BrowserTab {
   tab.store(:local, album_key, json.encode(album))
   tab.visit("/")
   tab
-}
-
-// The cards that have a finish, each with its name, its ends or its size, and its merits.
-fn cards(tab: BrowserTab) -> List<Text> {
-  tab.texts(css(".page-card:not(.blank) :is(.open b, small, .award)"))
-    .chunks(4)
-    .map(it => it.join(" | "))
 }
 
 fn card(name: Str) -> Text { css(".page-card[aria-label*='{name}'] .open") }

@@ -2,7 +2,7 @@
 import random
 import test_tabs { BrowserTab, css, open_blank_tab, open_tab, wait }
 import ./helpers {
-  award, enter, fill, finish_a, flip_offer, kill, lay, medals, shown, standing, stored_texts,
+  award, enter, fill, finish_a, flip_offer, kill, lay, mark, medals, shown, standing, stored_texts,
   verdict,
 }
 
@@ -128,4 +128,20 @@ test "a save from before backups opens whole, and what's played on it survives a
   tab.click("Close")
   lay(tab, 2, 1, "card")
   expect kill(tab, on_disk).is_visible("2 of 8 laid")
+}
+
+test "what's played after one kill survives another" {
+  set_time_limit(120s)
+  tab = open_tab("/")
+  flip_offer(tab)
+  on_disk = stored_texts(tab)
+  wait(10s)
+  lay(tab, 0, 0, "back")
+  second = kill(tab, on_disk)
+  expect mark(second, 0, 0) == "BACK"
+  lay(second, 0, 1, "buck")
+  second.click("Hint")
+  third = kill(second, on_disk)
+  expect mark(third, 0, 0) == "BACK" and mark(third, 0, 1) == "BUCK"
+  expect standing(third) == "Bronze in reach, 1 hint"
 }

@@ -1,5 +1,5 @@
 import test_tabs { BrowserTab, css, open_blank_tab, open_tab, wait }
-import ./helpers { enter, hold, lay, offered, selected, shown, tile }
+import ./helpers { enter, hold, lay, mark, offered, selected, shown, tile }
 
 with test_tabs
 
@@ -331,4 +331,19 @@ test "a wide screen's offer goes back to the top too, and the page stays where i
   top = tab.bounding_box(css(tray)).y
   tab.click(tile(3, 1))
   expect in_view(tab)[0] == offered(tab)[0] and tab.bounding_box(css(tray)).y == top
+}
+
+test "a tile that's used up offers to lift each of its neighbors, in reading order" {
+  set_time_limit(120s)
+  tab = open_tab("/")
+  tab.click(tile(0, 0))
+  expect tab.texts(css(".clue")) == ["No neighbors yet, so any word will do."]
+  lay(tab, 1, 0, "bask")
+  lay(tab, 0, 1, "dusk")
+  lay(tab, 1, 1, "busk")
+  tab.click(tile(0, 0))
+  expect mark(tab, 0, 0) == "used up"
+  expect tab.texts(css(".bench .row button")) == ["Lift DUSK", "Lift BASK"]
+  tab.click("Lift DUSK")
+  expect mark(tab, 0, 0) == "10 words fit" and selected(tab) == "tile-0-1"
 }

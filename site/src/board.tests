@@ -1,5 +1,5 @@
 import random
-import test_tabs { BrowserTab, css, open_tab }
+import test_tabs { BrowserTab, css, open_tab, role }
 import ./helpers { enter, lay, shown, tile }
 import ./words
 
@@ -20,6 +20,13 @@ test "the first floor shows its fixed words, and how many words fit beside them"
   expect shown(tab)
     == "empty | 13 words fit | DUCK | 14 words fit | empty | 2 words fit | BASS | 1 word fits | BUSK"
   expect tab.texts(css(".tile.fixed .word")) == ["DUCK", "BASS", "BUSK"]
+}
+
+test "a screen reader is told each tile's row and column, and what it holds" {
+  tab = open_tab("/")
+  expect tab.attribute(role(:button, "Row 1, column 1: empty"), "id") == "tile-0-0"
+  expect tab.attribute(role(:button, "Row 1, column 2: 13 words fit"), "id") == "tile-0-1"
+  expect tab.attribute(role(:button, "Row 1, column 3, fixed: DUCK"), "id") == "tile-0-2"
 }
 
 test "a click selects a tile" {

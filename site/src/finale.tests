@@ -206,3 +206,29 @@ test "a better finish that couldn't be saved isn't taken for the one that was" {
   expect verdict(tab)
     == "Not kept. The album has a better finish: gold, 0 hints, 7 different words."
 }
+
+test "the finish leads on to the first room that's unfinished, even an earlier one" {
+  set_time_limit(120s)
+  tab = open_tab("/")
+  enter(tab, "pantry")
+  fill(tab, pantry_finish)
+  expect tab.texts(css(".finale button")) == ["On to The Doorstep"]
+  tab.click("On to The Doorstep")
+  fill(tab, finish_a)
+  expect tab.texts(css(".finale button")) == ["On to The Porch"]
+}
+
+test "the ninth finish leads on to the courtyard, and a finish there leads nowhere" {
+  set_time_limit(480s)
+  tab = open_tab("/")
+  for room in Room.all[..9] {
+    enter(tab, room.name)
+    fill(tab, room.puzzle().answer.write())
+  }
+
+  expect tab.is_visible("The Great Hall")
+  expect tab.texts(css(".finale button")) == ["On to The Courtyard"]
+  tab.click("On to The Courtyard")
+  fill(tab, Room.courtyard.puzzle().answer.write())
+  expect tab.is_visible("Fins into wings!") and tab.count(css(".finale button")) == 0
+}

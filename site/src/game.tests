@@ -1,14 +1,10 @@
 // Fill singles, as it's played on the page.
 import test_tabs { BrowserTab, css, open_tab, wait }
 import ./helpers {
-  award, flip_offer, hold, medals, selected, shown, standing, tile, unheard_by, verdict,
+  award, flip_offer, hold, mark, medals, selected, shown, standing, tile, unheard_by, verdict,
 }
 
 with test_tabs
-
-fn mark(tab: BrowserTab, row: Int, column: Int) -> Text {
-  tab.texts(css("#tile-{row}-{column} .word, #tile-{row}-{column} .bed")).join(" | ")
-}
 
 // The floor in reading order, with a dot for each empty tile.
 fn words_down(tab: BrowserTab) -> Text {

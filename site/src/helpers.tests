@@ -7,6 +7,11 @@ pub fn tile(row: Int, column: Int) -> Text { css("#tile-{row}-{column}") }
 // What each tile shows, in reading order.
 pub fn shown(tab: BrowserTab) -> Text { tab.texts(css(".tile .word, .tile .bed")).join(" | ") }
 
+// What one tile shows.
+pub fn mark(tab: BrowserTab, row: Int, column: Int) -> Text {
+  tab.texts(css("#tile-{row}-{column} .word, #tile-{row}-{column} .bed")).join(" | ")
+}
+
 pub fn selected(tab: BrowserTab) -> Text? { tab.attribute(css(".tile[aria-current=true]"), "id") }
 
 pub fn offered(tab: BrowserTab) -> List<Text> { tab.texts(css("[role=option]")) }
@@ -100,6 +105,13 @@ pub fn medals(tab: BrowserTab) -> List<Text> {
 
   tab.click("Close")
   found
+}
+
+// The album's cards that have a finish, each with its name, its ends or its size, and its merits.
+pub fn cards(tab: BrowserTab) -> List<Text> {
+  tab.texts(css(".page-card:not(.blank) :is(.open b, small, .award)"))
+    .chunks(4)
+    .map(it => it.join(" | "))
 }
 
 pub const pantry_finish: List<Text> = [

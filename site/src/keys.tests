@@ -1,5 +1,5 @@
 import test_tabs { BrowserTab, css, open_tab }
-import ./helpers { hold, lay, selected, shown, tile }
+import ./helpers { hold, lay, mark, selected, shown, tile }
 
 with test_tabs
 
@@ -119,4 +119,33 @@ test "the arrows work before anything has been clicked, and after a lift" {
   tab.click("Lift")
   tab.press("up")
   expect selected(tab) == "tile-0-1"
+}
+
+test "Escape clears the letters, Delete lifts a word, and Undo and Redo have keys" {
+  tab = open_tab("/")
+  tab.click(tile(2, 1))
+  press_all(tab, "b a")
+  expect tab.value("Word") == "BA"
+  tab.press("escape")
+  expect tab.value("Word") == ""
+  press_all(tab, "b a s k enter")
+  tab.click(tile(2, 1))
+  tab.press("delete")
+  expect mark(tab, 2, 1) == "1 word fits"
+  tab.press("control+z")
+  expect mark(tab, 2, 1) == "BASK"
+  tab.press("control+shift+z")
+  expect mark(tab, 2, 1) == "1 word fits"
+}
+
+test "Ctrl+Z belongs to the word field, until Escape goes back to the floor" {
+  tab = open_tab("/")
+  tab.click("Word")
+  tab.type("Word", "BASK")
+  press_all(tab, "enter control+z")
+  expect mark(tab, 2, 1) == "BASK"
+  tab.press("escape")
+  expect tab.is_focused(tile(1, 1))
+  tab.press("control+z")
+  expect mark(tab, 2, 1) == "1 word fits"
 }

@@ -1,7 +1,7 @@
 import test_tabs { BrowserTab, css, open_blank_tab, open_tab, wait }
 import ./helpers {
-  award, enter, fill, finish_a, finish_b, flip_offer, hint_at, lay, medals, pantry_finish, selected,
-  shown, standing, tile, unheard_by, verdict,
+  award, cards, enter, fill, finish_a, finish_b, flip_offer, hint_at, lay, medals, pantry_finish,
+  selected, shown, standing, tile, unheard_by, verdict,
 }
 
 with test_tabs
@@ -361,4 +361,23 @@ test "a finish that storage had no room for is saved once it has" {
   tab.click("Start over")
   tab.reload()
   expect medals(tab) == ["doorstep Silver"] and tab.is_visible("0 of 6 laid")
+}
+
+test "an album that isn't JSON starts again from the floors that are lying finished" {
+  set_time_limit(120s)
+  tab = open_tab("/")
+  fill(tab, finish_a)
+  tab.click("Start over")
+  enter(tab, "pantry")
+  fill(tab, pantry_finish)
+  wait(5s)
+  tab.close()
+  reopened = open_blank_tab()
+  reopened.store(:local, "fish-to-fowl-album", `{`)
+  reopened.visit("/")
+  wait(1s)
+  expect reopened.texts(css("#notices *")).join("") == ""
+  reopened.click("Album")
+  expect cards(reopened) == ["The Pantry | CARP to HAWK | Silver, 0 hints | 10 different words"]
+  expect reopened.texts(css(".blank:first-child > *")) == ["The Doorstep", "Not finished yet"]
 }
