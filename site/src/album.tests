@@ -11,8 +11,8 @@ pub fn finish_of(room: Room, take puzzle: Puzzle, rows: List<Text>, help: Help) 
   Finish.of(room, puzzle, help) else panic("it isn't a finish")
 }
 
-fn shown_at(album: Album, place: Str) -> (List<Text>, Help)? {
-  album.best(place).map(finish => (finish.puzzle.floor.write(), finish.help))
+fn shown_at(album: Album, name: Str) -> (List<Text>, Help)? {
+  album.best(name).map(finish => (finish.puzzle.floor.write(), finish.help))
 }
 
 fn album_of(finishes: [Finish]) -> Album {
@@ -92,7 +92,7 @@ test "a finish of any room or any cut reads back from the saved album" {
     finish = finish_of(room, puzzle, puzzle.answer.write(), Help { ..offer, hints: 2 })
     var album = Album()
     album.add(finish)
-    kept = Album.read(json.encode(album))?.best(finish.place()) else panic("it was lost")
+    kept = Album.read(json.encode(album))?.best(finish.floor_name()) else panic("it was lost")
     expect kept.room == room and kept.help == finish.help
     expect kept.puzzle.floor == puzzle.answer and kept.puzzle.plan() == puzzle.plan()
   }
@@ -121,30 +121,30 @@ test "a damaged entry is dropped, costs no other, and gives way to any finish" {
   )
 
   var save = json.parse(json.encode(album)).tree(), steps: List<Str> = ["entries"]
-  place = worst.place()
-  steps.push(place)
+  name = worst.floor_name()
+  steps.push(name)
   steps.extend(path.words().list())
   expect save.put_at(steps, json.parse(value).tree())
   var salvaged = Album.read(save.json()) else panic("it's still an album")
   for other in album.entries.keys() {
-    expect shown_at(salvaged, other) == if other == place { none } else { shown_at(album, other) }
+    expect shown_at(salvaged, other) == if other == name { none } else { shown_at(album, other) }
   }
 
   salvaged.add(worst)
-  expect shown_at(salvaged, place) == (finish_b, unrecorded)
-  expect salvaged.entries.keys().last() == place
+  expect shown_at(salvaged, name) == (finish_b, unrecorded)
+  expect salvaged.entries.keys().last() == name
 }
 
 test "a true finish of one floor is no entry for another" {
   var album = Album()
   (own, other) = (in_courtyard(cut_a, no_help), in_courtyard(cut_a_with_back, no_help))
-  for place in [other.place(), "pantry", "courtyard", "attic"] {
-    album.entries[place] = Entry.of(own)
-    expect album.best(place) is none and album.courtyard().is_empty()
+  for name in [other.floor_name(), "pantry", "courtyard", "attic"] {
+    album.entries[name] = Entry.of(own)
+    expect album.best(name) is none and album.courtyard().is_empty()
   }
 }
 
-test "an entry that's been given another's name doesn't cost that one its place" {
+test "an entry that's been given another's name doesn't cost that one its finish" {
   var album = Album()
   for room in [Room.doorstep, Room.pantry] {
     album.add(finish_of(room, room.puzzle(), room.puzzle().answer.write(), no_help))

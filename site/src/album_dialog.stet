@@ -14,7 +14,7 @@ import ./titled_dialog { TitledDialog }
 const card_width = 190
 
 pub view AlbumDialog(on.close) {
-  var opened_place: Text? = none
+  var opened_name: Text? = none
 
   // Hundreds of floors are too many to draw, so they're dealt into rows, and only the rows near the
   // screen are drawn.
@@ -31,7 +31,11 @@ pub view AlbumDialog(on.close) {
       <div class="shelf">
         for room in Room.all if room != :courtyard {
           if saves.album.best(room.name) is some(finish) {
-            <Card finish={finish} on.open={@opened_place = finish.place()} on.play={play(finish)}/>
+            <Card
+              finish={finish}
+              on.open={@opened_name = finish.floor_name()}
+              on.play={play(finish)}
+            />
           } else {
             <Blank room={room}/>
           }
@@ -46,15 +50,19 @@ pub view AlbumDialog(on.close) {
       for row in 0..@courtyard.size.ceil_div(@columns) row_height 320 {
         <div class="shelf">
           for finish in @courtyard[row * @columns..min((row + 1) * @columns, @courtyard.size)]
-              key finish.place() {
-            <Card finish={finish} on.open={@opened_place = finish.place()} on.play={play(finish)}/>
+              key finish.floor_name() {
+            <Card
+              finish={finish}
+              on.open={@opened_name = finish.floor_name()}
+              on.play={play(finish)}
+            />
           }
         </div>
       }
     </section>
   </TitledDialog>
-  if @opened_place is some(place) and saves.album.best(place) is some(finish) {
-    <CloseUp finish={finish} on.close={@opened_place = none} on.play={play(finish)}/>
+  if @opened_name is some(floor_name) and saves.album.best(floor_name) is some(finish) {
+    <CloseUp finish={finish} on.close={@opened_name = none} on.play={play(finish)}/>
   }
 }
 

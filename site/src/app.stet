@@ -3,7 +3,7 @@ import widgets/tooltips
 import ./album_dialog { AlbumDialog }
 import ./board { Board }
 import ./creature { Picture }
-import ./help { Help }
+import ./how_to_play { HowToPlay }
 import ./house { House }
 import ./keys
 import ./panel { Panel }
@@ -45,7 +45,7 @@ view Page() {
     </main>
     if @is_choosing { <House on.close={@is_choosing = false}/> }
     if @is_browsing { <AlbumDialog on.close={@is_browsing = false}/> }
-    if @is_learning { <Help on.close={@is_learning = false}/> }
+    if @is_learning { <HowToPlay on.close={@is_learning = false}/> }
     <tooltips.Tooltips/>
   </div>
 }

@@ -1,7 +1,7 @@
 // A browser can take a minute to write its stored texts to disk, and loses them if it's killed
 // first. A stored file is written at once, so the texts are copied into one.
 //
-// The area `:unsent` does much the same, but under other keys than older pages use. It also gives
+// The area `:unsent` does much the same, but it would move the saves to other keys. It also gives
 // up its copy of a text that's saved before the copy is back, where this lets the two be joined.
 import json { Json }
 

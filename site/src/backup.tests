@@ -101,23 +101,22 @@ test "a save that's newer than the backup is left alone" {
   expect tab.is_visible("2 of 6 laid")
 }
 
-// As the page wrote them before it had a backup.
-const older_rooms =
+const rooms_before_backups =
   `{"last_room":"pantry","floors":{"doorstep":["BACK BUCK DUCK","BASK BUSK DUSK","BASS BASK BUSK"],`
     + `"pantry":[". HARD . HAWK",". YARD HARD .","CARP . . ."]},"courtyard_plan":[],`
     + `"shows_words":true,"attempts":{`
     + `"doorstep":{"id":"","help":{"hints":0,"used_offer":true,"is_recorded":true}},`
     + `"pantry":{"id":"","help":{"hints":1,"used_offer":true,"is_recorded":true}}}}`
 
-const older_album =
+const album_before_backups =
   `{"entries":{"doorstep":{"plan":[],"floor":["BACK BUCK DUCK","BASK BUSK DUSK","BASS BASK BUSK"],`
     + `"help":{"hints":0,"used_offer":true,"is_recorded":true}}}}`
 
 test "a save from before backups opens whole, and what's played on it survives a kill" {
   set_time_limit(120s)
   tab = open_blank_tab()
-  tab.store(:local, "fish-to-fowl", older_rooms)
-  tab.store(:local, "fish-to-fowl-album", older_album)
+  tab.store(:local, "fish-to-fowl", rooms_before_backups)
+  tab.store(:local, "fish-to-fowl-album", album_before_backups)
   on_disk = stored_texts(tab)
   tab.visit("/")
   wait(1s)

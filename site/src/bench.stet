@@ -26,15 +26,15 @@ pub view Bench() {
 }
 
 view Portrait(word: Str, is_fixed: Bool) {
-  live place = game.scale.place(word)
+  live distances = game.scale.distances(word)
 
   <div class="portrait">
-    <div class="thumbnail"><Picture percent_bird={@place?.percent_bird()}/></div>
+    <div class="thumbnail"><Picture percent_bird={@distances?.percent_bird()}/></div>
     <div>
       <h3>
         {word} if is_fixed { " " <span class="badge">"fixed"</span> }
       </h3>
-      <p class="whereabouts">{phrases.whereabouts(@place, game.fish, game.bird)}</p>
+      <p class="whereabouts">{phrases.whereabouts(@distances, game.fish, game.bird)}</p>
     </div>
     if not is_fixed {
       <button type="button" class="small" on.click={lift(game.selected)}>"Lift"</button>
@@ -111,10 +111,10 @@ view WordField() {
 
   // A new offer starts at its first word, which is the one that Enter lays. It's drawn afresh and
   // not scrolled back, since a swipe that's still coasting would carry it off again.
-  live offer_key = (game.room, game.selected, @offered)
+  live redraw_key = (game.room, game.selected, @offered)
 
   task choose_first {
-    restart on @offer_key
+    restart on @redraw_key
 
     @list.start_over()
   }
@@ -146,9 +146,9 @@ view WordField() {
         @is_enter_held = false
       }
     />
-    <combobox.Listbox key={@offer_key} list={@list} popup_label="Words that fit">
+    <combobox.Listbox key={@redraw_key} list={@list} popup_label="Words that fit">
       view row(option) {
-        <Picture percent_bird={game.scale.place(option)?.percent_bird()}/>
+        <Picture percent_bird={game.scale.distances(option)?.percent_bird()}/>
         <span class="option-word">{option}</span>
       }
     </combobox.Listbox>

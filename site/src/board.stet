@@ -33,7 +33,7 @@ pub view Plate(puzzle: Puzzle) {
     for spot in @shape.spots() key (spot.row, spot.column) {
       <div class="tile" class.fixed={puzzle.fixed.has(spot)}>
         if puzzle.floor.tiles.get(spot) is some(word) {
-          <Face word={word} percent_bird={@scale.place(word)?.percent_bird()}/>
+          <Face word={word} percent_bird={@scale.distances(word)?.percent_bird()}/>
         }
       </div>
     }
@@ -62,7 +62,7 @@ view Tile(spot: Spot) {
       "Row {spot.row + 1}, column {spot.column + 1}{if @is_fixed { ", fixed" } else { "" }}: "
     </span>
     if @word is some(word) {
-      <Face word={word} percent_bird={game.scale.place(word)?.percent_bird()} key={word}/>
+      <Face word={word} percent_bird={game.scale.distances(word)?.percent_bird()} key={word}/>
     } else {
       <Bed spot={spot}/>
     }

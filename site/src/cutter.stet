@@ -37,7 +37,7 @@ pub fn new_puzzle(extent: Extent, seed: Int) -> Puzzle {
 spec fn has_distant_ends(arrangement: Floor) -> Bool {
   fish = arrangement.tiles.get(fish_spot(arrangement.shape)) else return false
   bird = arrangement.tiles.get(bird_spot(arrangement.shape)) else return false
-  Scale(fish, bird).place(bird) is some(place) and place.from_fish >= 4
+  Scale(fish, bird).distances(bird) is some(distances) and distances.from_fish >= 4
 }
 
 fn try_arrangement(shape: Shape, edit rng: Rng) -> Floor? {
@@ -47,7 +47,7 @@ fn try_arrangement(shape: Shape, edit rng: Rng) -> Floor? {
 
   (fish, bird) = (try rng.choice(words.fishes), try rng.choice(words.birds))
   scale = Scale(fish, bird)
-  if (try scale.place(bird)).from_fish < min_steps_apart { return none }
+  if (try scale.distances(bird)).from_fish < min_steps_apart { return none }
 
   var ends = Floor(shape)
   for (spot, word) in [(fish_spot(shape), fish), (bird_spot(shape), bird)] {

@@ -10,8 +10,9 @@ import ./saves
 pub view Finale(finish: Finish) {
   live next_room =
     Room.all.first_where(room => not saves.puzzle_in(room).floor.is_complete()) else Room.courtyard
-  live place = finish.place()
-  live verdict = phrases.verdict(finish, saves.album.best(@place), saves.stored_album.best(@place))
+  live floor_name = finish.floor_name()
+  live verdict =
+    phrases.verdict(finish, saves.album.best(@floor_name), saves.stored_album.best(@floor_name))
 
   <section class="finale" aria-label="Finished" tabindex="-1" autofocus>
     <h3>"Fins into wings!"</h3>

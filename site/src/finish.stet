@@ -20,7 +20,7 @@ pub fn Finish.different_words(self) -> Int { Set.of(@puzzle.floor.tiles.values()
 
 // Names the floor that was finished. A courtyard floor goes by its size and its fixed tiles,
 // whatever arrangement it was cut from.
-pub fn Finish.place(self) -> Text {
+pub fn Finish.floor_name(self) -> Text {
   if @room != :courtyard { return @room.name }
   @puzzle.floor.keeping(@puzzle.fixed).write().join(" / ")
 }

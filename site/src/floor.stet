@@ -7,7 +7,7 @@ pub const max_side = 6
 pub type Side = Int where 2 <= it <= max_side
 pub type Line = Int where 0 <= it < max_side
 
-// A tile's place. Row 0 is at the top, and column 0 is on the left.
+// Where a tile is. Row 0 is at the top, and column 0 is on the left.
 pub data Spot { row: Line, column: Line }
 
 pub data Shape { rows: Side, columns: Side }

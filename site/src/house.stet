@@ -59,7 +59,7 @@ pub view Miniature(puzzle: Puzzle) {
       for spot in puzzle.floor.shape.spots() key (spot.row, spot.column) {
         <span>
           if puzzle.floor.tiles.get(spot) is some(word) {
-            <Picture percent_bird={@scale.place(word)?.percent_bird()}/>
+            <Picture percent_bird={@scale.distances(word)?.percent_bird()}/>
           }
         </span>
       }

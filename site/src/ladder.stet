@@ -1,7 +1,7 @@
 // Word ladders, which say how far each word is from the fish and from the bird.
 import ./words
 
-// For the position of each word in the list, the positions of the words one letter from it.
+// For the index of each word in the list, the indexes of the words one letter from it.
 pub const links: List<List<Int>> = find_links()
 
 // No link is missing. A proof can't see into so large a constant, so claims take this as a premise,
@@ -50,10 +50,10 @@ fn steps_from(start: Str) -> List<Int?> {
 }
 
 // How many steps a word is from each end.
-pub data Place { from_fish: Size, from_bird: Size }
+pub data Distances { from_fish: Size, from_bird: Size }
 
 // How much of a bird a word's creature is, from 0 for all fish to 100 for all bird.
-pub fn Place.percent_bird(self) -> Int {
+pub fn Distances.percent_bird(self) -> Int {
   claim 0 <= result <= 100
   claim if @from_fish == 0 { result == 0 } else if @from_bird == 0 { result == 100 }
   claim if @from_fish < @from_bird { result < 50 } else if @from_fish > 0 { result >= 50 }
@@ -74,8 +74,8 @@ pub fn Scale.new(fish: Str, bird: Str) -> Scale {
 }
 
 // It's none for a word that no ladder joins to the ends, such as ECHO.
-pub fn Scale.place(self, word: Str) -> Place? { @place_at(index_of(word)) }
+pub fn Scale.distances(self, word: Str) -> Distances? { @distances_at(index_of(word)) }
 
-pub fn Scale.place_at(self, index: Int) -> Place? {
-  Place { from_fish: try @from_fish[index], from_bird: try @from_bird[index] }
+pub fn Scale.distances_at(self, index: Int) -> Distances? {
+  Distances { from_fish: try @from_fish[index], from_bird: try @from_bird[index] }
 }

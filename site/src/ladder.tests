@@ -23,20 +23,20 @@ test "each distance is that of the shortest ladder" {
   }
 }
 
-test "a word's place is its distance from each end" {
+test "a scale gives a word's distance from each end" {
   scale = Scale("BASS", "DUCK")
-  expect scale.place("BASS") == Place { from_fish: 0, from_bird: 4 }
-  expect scale.place("BASK") == Place { from_fish: 1, from_bird: 3 }
-  expect scale.place("LUCK") == Place { from_fish: 4, from_bird: 1 }
-  expect scale.place("ECHO") is none
+  expect scale.distances("BASS") == Distances { from_fish: 0, from_bird: 4 }
+  expect scale.distances("BASK") == Distances { from_fish: 1, from_bird: 3 }
+  expect scale.distances("LUCK") == Distances { from_fish: 4, from_bird: 1 }
+  expect scale.distances("ECHO") is none
 }
 
-expect Place { from_fish: 1, from_bird: 3 }.percent_bird() == 25
-expect Place { from_fish: 4, from_bird: 1 }.percent_bird() == 80
+expect Distances { from_fish: 1, from_bird: 3 }.percent_bird() == 25
+expect Distances { from_fish: 4, from_bird: 1 }.percent_bird() == 80
 
 test "a ladder joins every fish to every bird" {
   scale = Scale("FISH", "FOWL")
-  expect (words.fishes + words.birds).all(word => scale.place(word) is not none)
+  expect (words.fishes + words.birds).all(word => scale.distances(word) is not none)
 }
 
 // This tries every pair of ends that a floor may have, and every two words that may be neighbors.
@@ -46,8 +46,8 @@ test "between ends four steps apart, one letter changes a creature by at most a 
   for fish in words.fishes {
     for bird in words.birds {
       scale = Scale(fish, bird)
-      if (scale.place(bird)?.from_fish else 0) < 4 { continue }
-      percents = List.filled_by(links.size, index => scale.place_at(index)?.percent_bird())
+      if (scale.distances(bird)?.from_fish else 0) < 4 { continue }
+      percents = List.filled_by(links.size, index => scale.distances_at(index)?.percent_bird())
       for index, linked in links {
         percent = percents[index] else continue
         for next in linked {

@@ -253,7 +253,7 @@ test "the switch costs gold just if the page was on screen at the time, whenever
   expect standing(tab) == silver
 }
 
-test "an older page's switch costs gold too" {
+test "the switch in a tab from before backups costs gold too" {
   tab = unaided_tab()
   tab.store(:local, "fish-to-fowl", `{"shows_words": true}`)
   expect standing(tab) == silver

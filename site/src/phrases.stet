@@ -2,7 +2,7 @@
 import ./finish { Finish }
 import ./floor { Refusal }
 import ./hints { Advice }
-import ./ladder { Place }
+import ./ladder { Distances }
 import ./medals { Help }
 import ./puzzle { Puzzle }
 import ./words
@@ -54,8 +54,9 @@ pub fn spell_out(advice: Advice) -> Text {
 
 pub fn tiles_laid(count: Int) -> Text { "Laid {count.with_noun("tile", "tiles")}." }
 
-pub fn whereabouts(place: Place?, fish: Str, bird: Str) -> Text {
-  Place { from_fish, from_bird } = place else return "No ladder leads here, so it stays an egg."
+pub fn whereabouts(distances: Distances?, fish: Str, bird: Str) -> Text {
+  Distances { from_fish, from_bird } =
+    distances else return "No ladder leads here, so it stays an egg."
   if from_fish == 0 { return "All fish, and {steps(from_bird)} from {bird}." }
   if from_bird == 0 { return "All bird, and {steps(from_fish)} from {fish}." }
   "{steps(from_fish)} from {fish}, and {from_bird} from {bird}."

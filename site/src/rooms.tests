@@ -18,11 +18,11 @@ expect Room.great_hall.puzzle().fish() == "FISH" and Room.great_hall.puzzle().bi
 
 pub fn expect_gradual(puzzle: Puzzle, min_steps: Int, max_change: Int) {
   (shape, scale) = (puzzle.answer.shape, Scale(puzzle.fish(), puzzle.bird()))
-  expect (scale.place(puzzle.bird())?.from_fish else 0) >= min_steps
+  expect (scale.distances(puzzle.bird())?.from_fish else 0) >= min_steps
 
   var percents = Map<Spot, Int>()
   for spot, word in puzzle.answer.tiles {
-    percents[spot] = scale.place(word)?.percent_bird() else panic("{word} is an egg")
+    percents[spot] = scale.distances(word)?.percent_bird() else panic("{word} is an egg")
   }
 
   expect percents[fish_spot(shape)] == 0 and percents[bird_spot(shape)] == 100

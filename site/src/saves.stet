@@ -58,7 +58,8 @@ fn rows_in(node: json.Node) -> List<Text>? {
 
 const rooms_key = "fish-to-fowl"
 
-// The album has a key of its own, so a move doesn't rewrite it and an older page can't erase it.
+// The album has a key of its own, so a move doesn't rewrite it and the page from before medals
+// can't erase it.
 const album_key = "fish-to-fowl-album"
 
 // Every window on screen hears the switch at the same moment, and if they all saved the rooms, only
@@ -157,7 +158,7 @@ fn collect(room: Room, attempt: Attempt) {
   if @album.wants(finish) { @album_slot.change(latest => latest.add(finish)) }
 }
 
-// An older page, even one that's still open in another tab, leaves its finishes out of the album.
+// The page from before medals, which may still be open in another tab, has no album to add to.
 fn collect_all() {
   for room in Room.all { collect(room, attempt_in(room)) }
 }

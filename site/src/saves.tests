@@ -283,8 +283,7 @@ test "a word that's down with no sound record of its help earns bronze, even onc
   expect standing(tab) == "Bronze in reach, 3 hints" and tab.is_visible("1 of 6 laid")
 }
 
-// As the page wrote it before it had medals.
-const older_save = """
+const save_before_medals = """
   \{
     "last_room": "doorstep",
     "floors": \{
@@ -297,10 +296,10 @@ const older_save = """
   \}
   """
 
-test "an older save keeps its work, and its finish enters the album below every other" {
+test "a save from before medals keeps its work, and its finish enters the album below every other" {
   set_time_limit(120s)
   tab = open_blank_tab()
-  tab.store(:local, "fish-to-fowl", older_save)
+  tab.store(:local, "fish-to-fowl", save_before_medals)
   tab.visit("/")
   expect award(tab) == "Bronze, help not recorded" and verdict(tab) == "The album kept this finish."
   enter(tab, "pantry")
@@ -316,12 +315,12 @@ test "an older save keeps its work, and its finish enters the album below every 
   expect award(tab) == "Bronze, 3 hints" and verdict(tab) == "The album kept this finish."
 }
 
-test "a tab that still runs the older page adds to the album, and takes nothing from it" {
+test "a tab from before medals adds to the album, and takes nothing from it" {
   set_time_limit(120s)
   tab = open_tab("/")
   enter(tab, "pantry")
   fill(tab, pantry_finish)
-  tab.store(:local, "fish-to-fowl", older_save, is_heard: each(false, true))
+  tab.store(:local, "fish-to-fowl", save_before_medals, is_heard: each(false, true))
   wait(1s)
   tab.click("Start over")
   tab.store(:local, "fish-to-fowl", "not even JSON")

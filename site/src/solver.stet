@@ -1,4 +1,4 @@
-// A search for a way to fill the rest of a floor. It works on positions in the word list, and only
+// A search for a way to fill the rest of a floor. It works on indexes in the word list, and only
 // proposes words. They're then laid by the floor's own rules, so a slip here can't break those.
 import random { Rng }
 import ./fairness { without }
@@ -57,7 +57,7 @@ type Options = List<List<Int>>
 // A filled tile keeps its word, and an empty one starts with the whole list.
 fn first_options(position: Floor, spot: Spot) -> List<Int> {
   claim every word in words.listed {
-    if (position.tiles.get(spot) else word) == word { result.has(place_of(word)) }
+    if (position.tiles.get(spot) else word) == word { result.has(index_in_list(word)) }
   }
 
   match position.tiles.get(spot) {
@@ -85,7 +85,7 @@ fn Search.new(shape: Shape, scale: Scale, seed: Int, max_guesses: Int) -> Search
     ideals: spots.map(spot => spot.steps_to(fish_spot(shape)) * 100 / diagonal),
     percents: List.filled_by(
       words.listed.size,
-      word => scale.place_at(word)?.percent_bird() else 50,
+      word => scale.distances_at(word)?.percent_bird() else 50,
     ),
     rng: random.new(seed),
     guesses_left: max_guesses,

@@ -24,10 +24,10 @@ spec fn admits(options: [List<Int>], way: [Int]) -> Bool {
   options.size == way.size and every tile, word in way { options[tile].has(word) }
 }
 
-spec fn place_of(word: Str) -> Int { words.listed.find(word) else 0 }
+spec fn index_in_list(word: Str) -> Int { words.listed.find(word) else 0 }
 
 spec fn way_of(finished: Floor, spots: [Spot]) -> [Int] {
-  spots.map(spot => place_of(finished.tiles.get(spot) else ""))
+  spots.map(spot => index_in_list(finished.tiles.get(spot) else ""))
 }
 
 // The search only takes tiles for neighbors if they are.

@@ -7,7 +7,7 @@ import ./medals { Medal }
 import ./titled_dialog { TitledDialog }
 import ./words
 
-pub view Help(on.close) {
+pub view HowToPlay(on.close) {
   <TitledDialog title="How to play" width_rem={36} on.close={on.close()}>
     <ul>
       <li>
