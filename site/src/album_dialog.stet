@@ -1,6 +1,7 @@
 // The album, as it's shown: a card for each finish, which opens to show its words.
 import icons { Icon }
 import viewport
+import ./album_store
 import ./board { Plate }
 import ./finish { Finish }
 import ./game
@@ -8,7 +9,6 @@ import ./house { Miniature }
 import ./medallion { Award }
 import ./phrases
 import ./rooms { Room }
-import ./saves
 import ./titled_dialog { TitledDialog }
 
 const card_width = 190
@@ -19,7 +19,7 @@ pub view AlbumDialog(on.close) {
   // Hundreds of floors are too many to draw, so they're dealt into rows, and only the rows near the
   // screen are drawn.
   live columns = (viewport.width / card_width).clamp(2, 5)
-  live courtyard = saves.album.courtyard()
+  live courtyard = album_store.album.courtyard()
 
   fn play(finish: Finish) {
     game.play_again(finish)
@@ -30,7 +30,7 @@ pub view AlbumDialog(on.close) {
     <section aria-label="The nine rooms" style.--across="{@columns}">
       <div class="shelf">
         for room in Room.all if room != :courtyard {
-          if saves.album.best(room.name) is some(finish) {
+          if album_store.album.best(room.name) is some(finish) {
             <Card
               finish={finish}
               on.open={@opened_name = finish.floor_name()}
@@ -61,7 +61,7 @@ pub view AlbumDialog(on.close) {
       }
     </section>
   </TitledDialog>
-  if @opened_name is some(floor_name) and saves.album.best(floor_name) is some(finish) {
+  if @opened_name is some(floor_name) and album_store.album.best(floor_name) is some(finish) {
     <CloseUp finish={finish} on.close={@opened_name = none} on.play={play(finish)}/>
   }
 }

@@ -1,5 +1,6 @@
 // What's shown when the last tile is down.
 import icons { Icon }
+import ./album_store
 import ./finish { Finish }
 import ./game
 import ./medallion { Award }
@@ -11,8 +12,11 @@ pub view Finale(finish: Finish) {
   live next_room =
     Room.all.first_where(room => not saves.puzzle_in(room).floor.is_complete()) else Room.courtyard
   live floor_name = finish.floor_name()
-  live verdict =
-    phrases.verdict(finish, saves.album.best(@floor_name), saves.stored_album.best(@floor_name))
+  live verdict = phrases.verdict(
+    finish,
+    album_store.album.best(@floor_name),
+    album_store.stored.best(@floor_name),
+  )
 
   <section class="finale" aria-label="Finished" tabindex="-1" autofocus>
     <h3>"Fins into wings!"</h3>

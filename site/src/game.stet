@@ -1,6 +1,7 @@
 // The puzzle that's being played, and the moves that change it.
 import page
 import extra/undo
+import ./album_store
 import ./attempt { Attempt }
 import ./cutter { Extent }
 import ./finish { Finish }
@@ -75,7 +76,11 @@ fn confirm_floor() -> Bool {
 fn play(move: fn() -> Spot?) {
   if not confirm_floor() { return }
   select(move() else return)
-  saves.keep(@room, @attempt)
+
+  // The album comes first, since the room may hold the only saved copy of its last finish.
+  album_store.retry()
+  album_store.collect(@room, @attempt)
+  saves.keep_move(@room, @attempt)
 }
 
 pub fn enter(next_room: Room) {

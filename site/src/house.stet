@@ -1,4 +1,5 @@
 // The dialog for choosing a room, which shows how far each floor has got.
+import ./album_store
 import ./creature { Picture }
 import ./game
 import ./ladder { Scale }
@@ -27,7 +28,7 @@ pub view House(on.close) {
 
 view RoomCard(room: Room, ...button) {
   live puzzle = saves.puzzle_in(room)
-  live medal = saves.album.best(room.name).map(finish => finish.help.medal())
+  live medal = album_store.album.best(room.name).map(finish => finish.help.medal())
 
   <button
     type="button"

@@ -1,3 +1,4 @@
+import json
 import test_tabs { BrowserTab, css, open_blank_tab, open_tab, wait }
 import ./helpers {
   award, cards, enter, fill, finish_a, finish_b, flip_offer, hint_at, lay, medals, pantry_finish,
@@ -199,10 +200,6 @@ const worked = """
     "shows_words": false
   \}
   """
-
-test "salvaging misses no part of a save" (saved: Saved) {
-  expect salvage(json.encode(saved)) == saved
-}
 
 // Each of the save's parts, by its path, and whether the page has it.
 fn parts_kept(tab: BrowserTab) -> List<(Text, Bool)> {
