@@ -37,7 +37,4 @@ pub fn retry() {
 }
 
 // Puts back a backup's album, and keeps what has been finished since.
-pub fn restore(text: Str) {
-  backed_up = Album.read(text) else return
-  @slot.change(latest => latest = backed_up.joined(latest))
-}
+pub fn restore(backed_up: Album) { @slot.change(latest => latest = backed_up.joined(latest)) }

@@ -1,13 +1,14 @@
 import icons { Icon }
 import widgets/tooltips
 import ./album_dialog { AlbumDialog }
+import ./backup  // Its tasks run by themselves.
 import ./board { Board }
 import ./creature { Picture }
 import ./how_to_play { HowToPlay }
+import ./game
 import ./house { House }
 import ./keys
 import ./panel { Panel }
-import ./saves
 
 view Page() {
   var is_choosing = false
@@ -26,7 +27,7 @@ view Page() {
         <button
           type="button"
           on.click={
-            saves.read_again()
+            game.catch_up()
             @is_browsing = true
           }
         >

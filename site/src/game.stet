@@ -8,6 +8,7 @@ import ./finish { Finish }
 import ./floor { Floor, Spot }
 import ./hints
 import ./ladder { Scale }
+import ./offer_notes
 import ./phrases
 import ./presence
 import ./puzzle { Puzzle }
@@ -61,12 +62,10 @@ pub fn set_draft(typed: Str) {
   @complaint = if is_refused { phrases.why_refused(:fixed, letters) } else { "" }
 }
 
-// Reads the save again, and complains if the player was looking at an older floor. Help that
-// another tab has taken is no reason to.
+// Catches up, and complains if the player was looking at a floor that another tab had changed. Help
+// that another tab has taken is no reason to.
 fn confirm_floor() -> Bool {
-  seen = copy @attempt
-  saves.read_again()
-  if @attempt.id == seen.id and @current == seen.puzzle { return true }
+  if not catch_up() { return true }
   @complaint = "Another tab had changed this floor, so try that again."
   false
 }
@@ -104,30 +103,66 @@ pub fn resume() {
   select(@current.first_spot())
 }
 
-// Another tab has saved.
-pub fn catch_up() {
+// A tab can miss another's save, as when it's frozen, so this looks for one and takes it in.
+// Returns whether that replaced the floor.
+pub fn catch_up() -> ignorable Bool {
+  album_store.read_again()
+  saves.read_again()
+  offer_notes.read_again()
+  take_in_news()
+}
+
+task hear_other_tabs {
+  run while saves.has_news or offer_notes.has_news
+
+  take_in_news()
+}
+
+// Brings the game into line with what other tabs have saved. Returns whether that replaced the
+// floor.
+pub fn take_in_news() -> ignorable Bool {
+  (has_new_save, has_new_note) = (saves.take_news(), offer_notes.take_news())
+  if not (has_new_save or has_new_note) { return false }
+  if has_new_save { collect_finished_floors() }
+
   showing = copy @attempt.id
-  follow(saves.attempt_in(@room))
+  is_replaced = follow(saves.attempt_in(@room))
+  hear_switch(@attempt.id == showing)
+  is_replaced
+}
+
+fn hear_switch(was_showing: Bool) {
   earlier = replace(edit @heard, saves.switch)
   turned_on_at = @heard.turned_on_since(earlier, Clock.now()) else return
-  if presence.has_shown_since(turned_on_at) and @attempt.id == showing and see_offer() {
-    saves.keep_offer(@room, @attempt)
+  if presence.has_shown_since(turned_on_at) and was_showing and see_offer() {
+    if not offer_notes.add(@room, @attempt) { saves.keep_help(@room, @attempt) }
   }
 }
 
-// If more than the help has changed, Undo would erase the other tab's work, so that's forgotten.
-fn follow(latest: Attempt) {
-  is_same_floor = latest.puzzle.plan() == @current.plan() and latest.puzzle.floor == @current.floor
-  if latest.id == @attempt.id and is_same_floor { return @attempt.share_help(latest) }
+// If only the help differs, it's added here. Otherwise `latest` replaces the floor, and Undo is
+// forgotten, since it would erase the other tab's work. Returns whether it did.
+fn follow(latest: Attempt) -> Bool {
+  if latest.id == @attempt.id and latest.puzzle.is_same_as(@current) {
+    @attempt.share_help(latest)
+    return false
+  }
 
   seen = replace(edit @attempt, latest)
   @attempt.share_help(seen)
   @history.clear()
   select(@current.first_spot())
+  true
 }
 
+// The page from before medals, which may still be open in another tab, has no album to add to.
+fn collect_finished_floors() {
+  for each_room in Room.all { album_store.collect(each_room, saves.attempt_in(each_room)) }
+}
+
+task collect_at_start { collect_finished_floors() }
+
 pub fn show_words(is_on: Bool) {
-  saves.read_again()
+  catch_up()
   if is_on and see_offer() { saves.keep_help(@room, @attempt) }
   saves.show_words(is_on)
   @heard = saves.switch

@@ -192,3 +192,9 @@ pub fn Puzzle.plan(self) -> List<Text> {
       .join(" ")
   })
 }
+
+// Whether two puzzles have the same plan and the same words down. `==` is too strict for one that
+// has been saved and read back, since that lists its fixed tiles in another order.
+pub fn Puzzle.is_same_as(self, other: Puzzle) -> Bool {
+  @plan() == other.plan() and @floor == other.floor
+}
