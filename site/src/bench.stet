@@ -5,7 +5,7 @@ import ./floor { Spot }
 import ./game
 import ./keys
 import ./phrases { in_prose }
-import ./saves
+import ./switch
 
 // A tile with no filled neighbor takes any word, and that's too many to draw.
 const max_shown = 48
@@ -98,7 +98,7 @@ view WordField() {
   // The list picks again at each repeat of Enter. This lets only the first press through.
   var is_enter_held = false
 
-  live is_offering = saves.shows_words and not (@neighbors.is_empty() and game.draft.is_empty())
+  live is_offering = switch.is_on and not (@neighbors.is_empty() and game.draft.is_empty())
   live offered = match @outlook {
     :open(words) if @is_offering =>
       words.filter(other => other.starts_with(game.draft) and other != @word)

@@ -10,10 +10,10 @@ import ./hints
 import ./ladder { Scale }
 import ./offer_notes
 import ./phrases
-import ./presence
 import ./puzzle { Puzzle }
 import ./rooms { Room }
 import ./saves
+import ./switch
 import ./words
 
 pub var room = saves.last_room
@@ -22,9 +22,6 @@ pub live current = @attempt.puzzle
 
 // A step holds the help that its attempt had at the time, which `step` brings up to date.
 var history = undo.History<Attempt>.new()
-
-// The switch as this tab last had it, to tell when another tab turns it on.
-var heard = saves.switch
 
 pub live can_undo = @history.can_undo()
 pub live can_redo = @history.can_redo()
@@ -99,7 +96,7 @@ fn walk_to(next_room: Room) {
 // What a kill took has come back, so the game starts from the save again.
 pub fn resume() {
   walk_to(saves.last_room)
-  @heard = saves.switch
+  switch.take_from_save()
   select(@current.first_spot())
 }
 
@@ -126,22 +123,14 @@ pub fn take_in_news() -> ignorable Bool {
   if has_new_save { collect_finished_floors() }
 
   showing = copy @attempt.id
-  is_replaced = follow(saves.attempt_in(@room))
-  hear_switch(@attempt.id == showing)
+  is_replaced = follow_floor(saves.attempt_in(@room))
+  follow_switch(@attempt.id == showing)
   is_replaced
-}
-
-fn hear_switch(was_showing: Bool) {
-  earlier = replace(edit @heard, saves.switch)
-  turned_on_at = @heard.turned_on_since(earlier, Clock.now()) else return
-  if presence.has_shown_since(turned_on_at) and was_showing and see_offer() {
-    if not offer_notes.add(@room, @attempt) { saves.keep_help(@room, @attempt) }
-  }
 }
 
 // If only the help differs, it's added here. Otherwise `latest` replaces the floor, and Undo is
 // forgotten, since it would erase the other tab's work. Returns whether it did.
-fn follow(latest: Attempt) -> Bool {
+fn follow_floor(latest: Attempt) -> Bool {
   if latest.id == @attempt.id and latest.puzzle.is_same_as(@current) {
     @attempt.share_help(latest)
     return false
@@ -154,6 +143,15 @@ fn follow(latest: Attempt) -> Bool {
   true
 }
 
+fn follow_switch(was_showing: Bool) {
+  if switch.charges_for_other_tab(@attempt, was_showing) {
+    @attempt.use_offer()
+    saves.keep_offer(@room, @attempt)
+  }
+
+  switch.take_from_save()
+}
+
 // The page from before medals, which may still be open in another tab, has no album to add to.
 fn collect_finished_floors() {
   for each_room in Room.all { album_store.collect(each_room, saves.attempt_in(each_room)) }
@@ -161,32 +159,25 @@ fn collect_finished_floors() {
 
 task collect_at_start { collect_finished_floors() }
 
-pub fn show_words(is_on: Bool) {
+pub fn turn_switch(is_on: Bool) {
   catch_up()
-  if is_on and see_offer() { saves.keep_help(@room, @attempt) }
-  saves.show_words(is_on)
-  @heard = saves.switch
-}
+  if is_on and switch.charges_for_turning_on(@attempt) {
+    @attempt.use_offer()
+    saves.keep_help(@room, @attempt)
+  }
 
-// The switch has been turned on with this floor showing. Returns whether that's new help.
-fn see_offer() -> Bool {
-  if @is_finished or @attempt.help.used_offer { return false }
-  @attempt.use_offer()
-  true
+  switch.turn(is_on)
 }
 
 pub fn lay(word: Str) {
-  spot = copy @selected
-
-  // The word may have come from an offer that another tab has since turned off.
-  was_offered = copy saves.shows_words
+  (spot, was_on) = (copy @selected, copy switch.is_on)
   play(() => {
     @history.change(edit @attempt, it => it.puzzle.lay(spot, word)) catch refusal {
       @complaint = phrases.why_refused(refusal, word)
       return none
     }
 
-    if was_offered or saves.shows_words { @attempt.use_offer() }
+    if switch.charges_for_word(was_on) { @attempt.use_offer() }
     @current.next_spot(spot) else spot
   })
 }

@@ -8,7 +8,7 @@ import ./game
 import ./keys
 import ./medallion { Medallion }
 import ./phrases
-import ./saves
+import ./switch
 
 pub view Panel() {
   <div class="panel">
@@ -43,7 +43,7 @@ view Standing() {
     " "
     <span>{phrases.hints_taken(game.attempt.help)}</span>
   </p>
-  if game.attempt.help.medal() == :gold and saves.shows_words {
+  if game.attempt.help.medal() == :gold and switch.is_on {
     <p class="for-gold">"For gold, turn off the words that fit before you lay one."</p>
   }
 }
@@ -121,8 +121,8 @@ view Footnote() {
       <input
         type="checkbox"
         role="switch"
-        checked={saves.shows_words}
-        on.change={game.show_words(checked)}
+        checked={switch.is_on}
+        on.change={game.turn_switch(checked)}
       />
       "Show the words that fit"
     </label>

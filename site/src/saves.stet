@@ -5,7 +5,6 @@ import ./offer_notes
 import ./puzzle { Puzzle }
 import ./rooms { Room }
 import ./save_format { Saved }
-import ./switch { Switch }
 
 pub const key = "fish-to-fowl"
 
@@ -14,8 +13,6 @@ live slot = storage.slot(key, Saved {}, from_text: Saved.read, on.outside_change
 pub live saved = @slot.value
 pub live has_failed = @slot.has_failed
 pub live last_room = Room.from_name(@saved.last_room) else Room.doorstep
-pub live shows_words = @saved.shows_words
-pub live switch = Switch { is_on: @shows_words, turned_on_at: @saved.turned_on_at }
 
 // Whether another tab's save has been found that the game hasn't yet taken in.
 pub var has_news = false
@@ -41,7 +38,13 @@ pub fn keep_help(room: Room, attempt: Attempt) {
   @slot.change(latest => latest.record_help(room, attempt))
 }
 
-pub fn show_words(is_on: Bool) {
+// Another window has shown this attempt the offer. If there's no room for a note, the slot at least
+// remembers that, and says that it couldn't be saved.
+pub fn keep_offer(room: Room, attempt: Attempt) {
+  if not offer_notes.add(room, attempt) { keep_help(room, attempt) }
+}
+
+pub fn keep_switch(is_on: Bool) {
   now = Clock.now()
   @slot.change(latest => {
     latest.shows_words = is_on
