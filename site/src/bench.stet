@@ -17,9 +17,14 @@ live outlook = game.current.floor.outlook(game.selected)
 
 pub view Bench() {
   live is_fixed = game.current.fixed.has(game.selected)
+  live tip = match game.tip {
+    some(:hint(advice)) => phrases.spell_out(advice)
+    some(:laid(count)) => phrases.tiles_laid(count)
+    none => ""
+  }
 
   <section class="bench" aria-label="Selected tile">
-    <p class="tip" role="status">{game.tip}</p>
+    <p class="tip" role="status">{@tip}</p>
     if @word is some(word) { <Portrait word={word} is_fixed={@is_fixed}/> } else { <Clue/> }
     if @is_fixed or game.is_finished { <Complaint/> } else { <WordField/> }
   </section>

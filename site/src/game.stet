@@ -1,4 +1,4 @@
-// The puzzle that's being played, and the moves that change it.
+// The puzzle that's being played, the moves that change it, and how it follows other tabs.
 import page
 import extra/undo
 import ./album_store
@@ -6,7 +6,7 @@ import ./attempt { Attempt }
 import ./cutter { Extent }
 import ./finish { Finish }
 import ./floor { Floor, Spot }
-import ./hints
+import ./hints { Advice }
 import ./ladder { Scale }
 import ./offer_notes
 import ./phrases
@@ -15,6 +15,12 @@ import ./rooms { Room }
 import ./saves
 import ./switch
 import ./words
+
+// What the panel says about the last thing that was done.
+pub type Tip = hint(Advice) | laid(count: Int)
+
+// Where a move leaves the player.
+data Selection { spot: Spot, tip: Tip? = none }
 
 pub var room = saves.last_room
 pub var attempt = saves.attempt_in(@room)
@@ -40,15 +46,15 @@ pub var draft = ""
 // Why the last word was refused.
 pub var complaint = ""
 
-// The latest hint, or what Fill singles laid, until a tile is selected or a move is made.
-pub var tip = ""
+// It shows until a tile is selected or a move is made.
+pub var tip: Tip? = none
 
 // The floor that the latest hint leads toward.
 var goal = @current.answer
 
-pub fn select(spot: Spot) {
+pub fn select(spot: Spot, tip: Tip? = none) {
   @selected = spot
-  @tip = ""
+  @tip = tip
   set_draft("")
 }
 
@@ -67,11 +73,12 @@ fn confirm_floor() -> Bool {
   false
 }
 
-// Every move is made here. `move` returns the tile to select, or none if it did nothing. It's only
-// made on the floor that was last saved, or saving it would erase another tab's work.
-fn play(move: fn() -> Spot?) {
+// Every move is made here. `move` returns none if it did nothing. It's only made on the floor that
+// was last saved, or saving it would erase another tab's work.
+fn play(move: fn() -> Selection?) {
   if not confirm_floor() { return }
-  select(move() else return)
+  selection = move() else return
+  select(selection.spot, tip: selection.tip)
 
   // The album comes first, since the room may hold the only saved copy of its last finish.
   album_store.retry()
@@ -83,7 +90,7 @@ pub fn enter(next_room: Room) {
   if next_room == @room { return }
   play(() => {
     walk_to(next_room)
-    @current.first_spot()
+    Selection { spot: @current.first_spot() }
   })
 }
 
@@ -93,7 +100,109 @@ fn walk_to(next_room: Room) {
   @history.clear()
 }
 
-// What a kill took has come back, so the game starts from the save again.
+pub fn turn_switch(is_on: Bool) {
+  catch_up()
+  if is_on and switch.charges_for_turning_on(@attempt) {
+    @attempt.use_offer()
+    saves.keep_help(@room, @attempt)
+  }
+
+  switch.turn(is_on)
+}
+
+pub fn lay(word: Str) {
+  (spot, was_on) = (copy @selected, copy switch.is_on)
+  play(() => {
+    @history.change(edit @attempt, it => it.puzzle.lay(spot, word)) catch refusal {
+      @complaint = phrases.why_refused(refusal, word)
+      return none
+    }
+
+    if switch.charges_for_word(was_on) { @attempt.use_offer() }
+    Selection { spot: spot_after(spot) }
+  })
+}
+
+fn spot_after(filled: Spot) -> Spot { @current.next_spot(filled) else filled }
+
+// A press gives its words away, so it uses the offer even while the switch is off.
+pub fn fill_singles() {
+  if not @has_singles { return }
+  play(() => {
+    before = copy @current.floor.tiles
+    @history.change(edit @attempt, it => it.puzzle.fill_singles())
+    @attempt.use_offer()
+    is_filled = @current.floor.tiles.has(@selected) and not before.has(@selected)
+    Selection {
+      spot: if is_filled { spot_after(@selected) } else { @selected },
+      tip: :laid(@current.floor.tiles.size - before.size),
+    }
+  })
+}
+
+pub fn lift(spot: Spot) {
+  play(() => {
+    @history.change(edit @attempt, it => it.puzzle.lift(spot))
+    Selection { spot }
+  })
+}
+
+// Begins a new attempt. The one that it replaces can be brought back with Undo.
+fn set_out(take puzzle: Puzzle) -> Selection {
+  @history.record(replace(edit @attempt, Attempt.begin(page.uuid(), puzzle)))
+  Selection { spot: @current.first_spot() }
+}
+
+pub fn start_over() { play(() => set_out(@current)) }
+
+pub fn cut_new_floor(extent: Extent) {
+  play(() => set_out(cutter.new_puzzle(extent, Random.below(1_000_000_000))))
+}
+
+pub fn play_again(finish: Finish) {
+  play(() => {
+    if finish.room != @room { walk_to(finish.room) }
+    set_out(finish.puzzle)
+  })
+}
+
+pub fn step_back() { step(() => @history.undo(edit @attempt)) }
+pub fn step_forward() { step(() => @history.redo(edit @attempt)) }
+
+// Within an attempt, its help is carried from step to step. The history can only lead back into an
+// attempt by the step where it was left, so that one has all of its help.
+fn step(take_step: fn() -> Bool) {
+  play(() => {
+    before = copy @attempt
+    if not take_step() { return none }
+    @attempt.share_help(before)
+    Selection { spot: first_change(before.puzzle.floor) }
+  })
+}
+
+fn first_change(before: Floor) -> Spot {
+  after = copy @current.floor
+  changed = after.shape.spots().first_where(spot => before.tiles.get(spot) != after.tiles.get(spot))
+  changed else @current.first_spot()
+}
+
+// A hint only points the way. It types a word or selects a tile, and leaves the move to the player.
+pub fn ask_for_hint() {
+  if not confirm_floor() { return }
+  is_empty = not @current.floor.tiles.has(@selected)
+  wanted = if is_empty { copy @selected } else { @current.next_spot(@selected) else return }
+  hint = hints.hint(@current, @scale, wanted, @goal)
+  @goal = hint.goal
+  is_showing = @tip == Tip.hint(hint.advice)
+  select(hint.advice.spot(), tip: :hint(hint.advice))
+  if hint.advice is :lay(_, word) { set_draft(word) }
+  if not is_showing {
+    @attempt.take_hint()
+    saves.keep_help(@room, @attempt)
+  }
+}
+
+// What a kill took has come back, so the game starts from the save again. That costs no help.
 pub fn resume() {
   walk_to(saves.last_room)
   switch.take_from_save()
@@ -152,117 +261,10 @@ fn follow_switch(was_showing: Bool) {
   switch.take_from_save()
 }
 
-// The page from before medals, which may still be open in another tab, has no album to add to.
+// A floor can be lying finished and not be in the album, as when the page from before medals saved
+// it. That page may still be open in another tab.
 fn collect_finished_floors() {
-  for each_room in Room.all { album_store.collect(each_room, saves.attempt_in(each_room)) }
+  for room in Room.all { album_store.collect(room, saves.attempt_in(room)) }
 }
 
 task collect_at_start { collect_finished_floors() }
-
-pub fn turn_switch(is_on: Bool) {
-  catch_up()
-  if is_on and switch.charges_for_turning_on(@attempt) {
-    @attempt.use_offer()
-    saves.keep_help(@room, @attempt)
-  }
-
-  switch.turn(is_on)
-}
-
-pub fn lay(word: Str) {
-  (spot, was_on) = (copy @selected, copy switch.is_on)
-  play(() => {
-    @history.change(edit @attempt, it => it.puzzle.lay(spot, word)) catch refusal {
-      @complaint = phrases.why_refused(refusal, word)
-      return none
-    }
-
-    if switch.charges_for_word(was_on) { @attempt.use_offer() }
-    @current.next_spot(spot) else spot
-  })
-}
-
-// A press gives its words away, so it uses the offer even while the switch is off.
-pub fn fill_singles() {
-  if not @has_singles { return }
-  (spot, before) = (copy @selected, copy @current.floor.tiles)
-  var laid = 0
-  play(() => {
-    @history.change(edit @attempt, it => it.puzzle.fill_singles())
-    @attempt.use_offer()
-    laid = @current.floor.tiles.size - before.size
-    if @current.floor.tiles.has(spot) == before.has(spot) { return spot }
-    @current.next_spot(spot) else spot
-  })
-
-  if laid > 0 { @tip = phrases.tiles_laid(laid) }
-}
-
-pub fn lift(spot: Spot) {
-  play(() => {
-    @history.change(edit @attempt, it => it.puzzle.lift(spot))
-    spot
-  })
-}
-
-// Begins a new attempt. The one that it replaces can be brought back with Undo.
-fn set_out(take puzzle: Puzzle) -> Spot {
-  @history.record(replace(edit @attempt, Attempt.begin(page.uuid(), puzzle)))
-  @current.first_spot()
-}
-
-pub fn start_over() { play(() => set_out(@current)) }
-
-pub fn cut_new_floor(extent: Extent) {
-  play(() => set_out(cutter.new_puzzle(extent, Random.below(1_000_000_000))))
-}
-
-pub fn play_again(finish: Finish) {
-  play(() => {
-    if finish.room != @room { walk_to(finish.room) }
-    set_out(finish.puzzle)
-  })
-}
-
-pub fn step_back() { step(() => @history.undo(edit @attempt)) }
-pub fn step_forward() { step(() => @history.redo(edit @attempt)) }
-
-// Within an attempt, its help is carried from step to step. The history can only lead back into an
-// attempt by the step where it was left, so that one has all of its help.
-fn step(take_step: fn() -> Bool) {
-  play(() => {
-    before = copy @attempt
-    if not take_step() { return none }
-    @attempt.share_help(before)
-    first_change(before.puzzle.floor)
-  })
-}
-
-fn first_change(before: Floor) -> Spot {
-  after = copy @current.floor
-  changed = after.shape.spots().first_where(spot => before.tiles.get(spot) != after.tiles.get(spot))
-  changed else @current.first_spot()
-}
-
-// A hint only points the way. It types a word or selects a tile, and leaves the move to the player.
-pub fn ask_for_hint() {
-  if not confirm_floor() { return }
-  showing = (copy @selected, copy @tip)
-  is_empty = not @current.floor.tiles.has(@selected)
-  wanted = if is_empty { copy @selected } else { @current.next_spot(@selected) else return }
-  hint = hints.hint(@current, @scale, wanted, @goal)
-  @goal = hint.goal
-  match hint.advice {
-    :lay(spot, word) => {
-      select(spot)
-      set_draft(word)
-    }
-    :lift(spot, _, _, _) => select(spot)
-  }
-
-  @tip = phrases.spell_out(hint.advice)
-  if (@selected, @tip) != showing {
-    @attempt.take_hint()
-    saves.keep_help(@room, @attempt)
-  }
-}

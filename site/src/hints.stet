@@ -15,6 +15,12 @@ pub type Advice =
   // `is_enough` if lifting this one tile is known to mend it.
   | lift(spot: Spot, word: Text, is_hopeless: Bool, is_enough: Bool)
 
+pub fn Advice.spot(self) -> Spot {
+  match self {
+    :lay(spot, _) | :lift(spot, _, _, _) => spot
+  }
+}
+
 // `goal` is the finished floor that the advice leads toward. Passing it back for the next hint
 // stops that one from contradicting this.
 pub data Hint { advice: Advice, goal: Floor }
