@@ -243,12 +243,16 @@ fn in_view(tab: BrowserTab) -> List<Text> {
   words
 }
 
+// How far a swipe scrolls varies by some 40 pixels, so these aim to leave BOSS in the middle.
 fn swipe_to_boss(tab: BrowserTab) {
   tab.tap(tile(1, 0))
-  tab.finger_down(css(tray), 350.0, 30.0)
-  tab.finger_move(css(tray), 0.0, 30.0)
-  tab.finger_up()
-  wait(1s)
+  for _ in 0..2 {
+    tab.finger_down(css(tray), 250.0, 30.0)
+    tab.finger_move(css(tray), 0.0, 30.0)
+    tab.finger_up()
+    wait(1s)
+  }
+
   expect in_view(tab).has("BOSS") and not in_view(tab).has(offered(tab)[0])
 }
 
