@@ -4,6 +4,7 @@ import ./album { Album }
 import ./attempt { Attempt }
 import ./finish { Finish }
 import ./rooms { Room }
+import ./verdict { Verdict }
 
 // It has a key of its own, so a move doesn't rewrite it and the page from before medals can't erase
 // it.
@@ -15,12 +16,16 @@ live slot = storage.slot(key, Album(), from_text: Album.read)
 live stored_slot = storage.slot(key, Album(), from_text: Album.read)
 
 pub live album = @slot.value
-pub live stored = @stored_slot.value
 pub live has_failed = @slot.has_failed
 
 pub fn read_again() {
   @slot.read_again()
   @stored_slot.read_again()
+}
+
+pub fn verdict_on(finish: Finish) -> Verdict {
+  name = finish.floor_name()
+  Verdict.of(finish, @album.best(name), @stored_slot.value.best(name))
 }
 
 // Adds the attempt if it's a finish. It adds to the newest album, so no tab's finish is lost.
@@ -33,7 +38,7 @@ pub fn collect(room: Room, attempt: Attempt) {
 // Saves the finishes that storage had no room for. Another tab may have added to the album since,
 // and then `change` would go on failing.
 pub fn retry() {
-  if @has_failed { @slot.set(@stored.joined(@album)) }
+  if @has_failed { @slot.set(@stored_slot.value.joined(@album)) }
 }
 
 // Puts back a backup's album, and keeps what has been finished since.

@@ -9,14 +9,8 @@ import ./rooms { Room }
 import ./saves
 
 pub view Finale(finish: Finish) {
-  live next_room =
-    Room.all.first_where(room => not saves.puzzle_in(room).floor.is_complete()) else Room.courtyard
-  live floor_name = finish.floor_name()
-  live verdict = phrases.verdict(
-    finish,
-    album_store.album.best(@floor_name),
-    album_store.stored.best(@floor_name),
-  )
+  live next_room = saves.first_unfinished_room() else Room.courtyard
+  live verdict = phrases.announce(album_store.verdict_on(finish))
 
   <section class="finale" aria-label="Finished" tabindex="-1" autofocus>
     <h3>"Fins into wings!"</h3>

@@ -44,7 +44,7 @@ view RoomCard(room: Room, ...button) {
       if room == :courtyard { "Endless new floors" } else { {phrases.ends(@puzzle)} }
     </small>
     <small class="tally" class.done={@puzzle.floor.is_complete()}>
-      {phrases.progress(@puzzle)}
+      {phrases.progress(@puzzle.tally())}
     </small>
     if @medal is some(medal) {
       <span class="best"><Medallion medal={medal}/>{medal.title}</span>

@@ -26,13 +26,12 @@ pub view Panel() {
 }
 
 view Progress() {
-  live laid = game.current.laid_spots().size
-  live total = @laid + game.current.floor.empty_spots().size
+  live tally = game.current.tally()
 
   <header class="progress">
     <h2>{game.room.title}</h2>
-    <p><span>"{game.fish} to {game.bird}"</span> <span>{phrases.progress(game.current)}</span></p>
-    <progress aria-label="Tiles laid" value={@laid} max={@total}></progress>
+    <p><span>{phrases.ends(game.current)}</span> <span>{phrases.progress(@tally)}</span></p>
+    <progress aria-label="Tiles laid" value={@tally.laid} max={@tally.total}></progress>
   </header>
 }
 

@@ -4,7 +4,8 @@ import ./floor { Refusal }
 import ./hints { Advice }
 import ./ladder { Distances }
 import ./medals { Help }
-import ./puzzle { Puzzle }
+import ./puzzle { Puzzle, Tally }
+import ./verdict { Verdict }
 import ./words
 
 // Joins words as in "BASS, BACK and BUSK". One that's on two tiles is named once.
@@ -64,9 +65,8 @@ pub fn whereabouts(distances: Distances?, fish: Str, bird: Str) -> Text {
 
 pub fn ends(puzzle: Puzzle) -> Text { "{puzzle.fish()} to {puzzle.bird()}" }
 
-pub fn progress(puzzle: Puzzle) -> Text {
-  (laid, left) = (puzzle.laid_spots().size, puzzle.floor.empty_spots().size)
-  if left == 0 { "Finished" } else { "{laid} of {laid + left} laid" }
+pub fn progress(tally: Tally) -> Text {
+  if tally.laid == tally.total { "Finished" } else { "{tally.laid} of {tally.total} laid" }
 }
 
 pub fn hints_taken(help: Help) -> Text {
@@ -75,20 +75,18 @@ pub fn hints_taken(help: Help) -> Text {
 
 pub fn different_words(finish: Finish) -> Text { "{finish.different_words()} different words" }
 
-// `best` is what the album has for the floor that was finished, and `stored` is what it would have
-// after a reload.
-pub fn verdict(finish: Finish, best: Finish?, stored: Finish?) -> Text {
-  kept = best else return "This finish isn't in the album."
-  is_tied = not kept.beats(finish)
-  if is_tied and kept.puzzle.floor == finish.puzzle.floor {
-    is_saved =
-      stored is some(it) and it.puzzle.floor == finish.puzzle.floor and not finish.beats(it)
-    if is_saved { return "The album kept this finish." }
-    return "This finish couldn't be saved on this device."
+pub fn announce(verdict: Verdict) -> Text {
+  match verdict {
+    :kept => "The album kept this finish."
+    :unsaved => "This finish couldn't be saved on this device."
+    :equaled(other) => "Not kept. The album has an equal finish: {merits(other)}."
+    :beaten(other) => "Not kept. The album has a better finish: {merits(other)}."
+    :missing => "This finish isn't in the album."
   }
+}
 
-  merits = "{kept.help.medal().name}, {hints_taken(kept.help)}, {different_words(kept)}"
-  "Not kept. The album has {if is_tied { "an equal" } else { "a better" }} finish: {merits}."
+fn merits(finish: Finish) -> Text {
+  "{finish.help.medal().name}, {hints_taken(finish.help)}, {different_words(finish)}"
 }
 
 fn steps(count: Int) -> Text { count.with_noun("step", "steps") }

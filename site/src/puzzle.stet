@@ -85,6 +85,14 @@ pub fn Puzzle.laid_spots(self) -> List<Spot> {
   @floor.shape.spots().filter(spot => @floor.tiles.has(spot) and not @fixed.has(spot))
 }
 
+// How many tiles the player has filled, out of all that aren't fixed.
+pub data Tally { laid: Int, total: Int }
+
+pub fn Puzzle.tally(self) -> Tally {
+  laid = @laid_spots().size
+  Tally { laid, total: laid + @floor.empty_spots().size }
+}
+
 // The empty tile to work on after the one at `last`. A tile that can take no word comes first,
 // since it has to be mended. Otherwise it's the nearest, and then the one with the fewest words.
 pub fn Puzzle.next_spot(self, last: Spot) -> Spot? {

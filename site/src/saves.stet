@@ -23,6 +23,10 @@ pub fn read_again() { @slot.read_again() }
 
 pub fn puzzle_in(room: Room) -> Puzzle { @saved.puzzle_in(room) }
 
+pub fn first_unfinished_room() -> Room? {
+  Room.all.first_where(room => not puzzle_in(room).floor.is_complete())
+}
+
 // An attempt's help is what the save has on record, and any offer that a window has noted.
 pub fn attempt_in(room: Room) -> Attempt {
   var attempt = @saved.attempt_in(room)
