@@ -39,6 +39,9 @@ pub live is_finished = @current.floor.is_complete()
 pub live has_singles = @current.floor.has_singles()
 
 pub var selected = @current.first_spot()
+pub live selected_word: Text? = @current.floor.tiles.get(@selected)
+pub live neighbors = @current.floor.neighbors(@selected)
+pub live outlook = @current.floor.outlook(@selected)
 
 // The letters that have been typed for the selected tile.
 pub var draft = ""
@@ -189,7 +192,7 @@ fn first_change(before: Floor) -> Spot {
 // A hint only points the way. It types a word or selects a tile, and leaves the move to the player.
 pub fn ask_for_hint() {
   if not confirm_floor() { return }
-  is_empty = not @current.floor.tiles.has(@selected)
+  is_empty = @selected_word is none
   wanted = if is_empty { copy @selected } else { @current.next_spot(@selected) else return }
   hint = hints.hint(@current, @scale, wanted, @goal)
   @goal = hint.goal

@@ -74,3 +74,16 @@ fn rub_out(is_repeat: Bool) {
     game.lift(game.selected)
   }
 }
+
+// Whether Enter is being held down in a field.
+pub helper held_enter() {
+  pub var is_held = false
+
+  pub fn key_down(event: KeyEvent) { @is_held = event.key == "Enter" }
+
+  pub fn key_up(event: KeyEvent) {
+    if event.key == "Enter" { let_go() }
+  }
+
+  pub fn let_go() { @is_held = false }
+}
