@@ -11,11 +11,16 @@ pub fn finish_of(room: Room, take puzzle: Puzzle, rows: List<Text>, help: Help) 
   Finish.of(room, puzzle, help) else panic("it isn't a finish")
 }
 
+// The finish that has the words of the puzzle's own arrangement.
+pub fn solved(room: Room, puzzle: Puzzle, help: Help) -> Finish {
+  finish_of(room, puzzle, puzzle.answer.write(), help)
+}
+
 fn shown_at(album: Album, name: Str) -> (List<Text>, Help)? {
   album.best(name).map(finish => (finish.puzzle.floor.write(), finish.help))
 }
 
-fn album_of(finishes: [Finish]) -> Album {
+pub fn album_of(finishes: [Finish]) -> Album {
   var album = Album()
   for finish in finishes { album.add(finish) }
   album
@@ -60,8 +65,7 @@ test "of any two finishes the album keeps the better, or else the older" {
 }
 
 fn in_courtyard(plan: List<Text>, help: Help) -> Finish {
-  puzzle = puzzle_of(plan)
-  finish_of(:courtyard, puzzle, puzzle.answer.write(), help)
+  solved(:courtyard, puzzle_of(plan), help)
 }
 
 const cut_a: List<Text> = ["back buck DUCK", "bask busk dusk", "BASS bask BUSK"]
@@ -89,9 +93,8 @@ test "a finish of any room or any cut reads back from the saved album" {
   set_time_limit(120s)
   cuts = Extent.all.map(extent => (Room.courtyard, cutter.new_puzzle(extent, 7)))
   for (room, puzzle) in Room.all.map(room => (room, room.puzzle())) + cuts {
-    finish = finish_of(room, puzzle, puzzle.answer.write(), Help { ..offer, hints: 2 })
-    var album = Album()
-    album.add(finish)
+    finish = solved(room, puzzle, Help { ..offer, hints: 2 })
+    album = album_of([finish])
     kept = Album.read(json.encode(album))?.best(finish.floor_name()) else panic("it was lost")
     expect kept.room == room and kept.help == finish.help
     expect kept.puzzle.floor == puzzle.answer and kept.puzzle.plan() == puzzle.plan()
@@ -100,11 +103,7 @@ test "a finish of any room or any cut reads back from the saved album" {
 
 test "a damaged entry is dropped, costs no other, and gives way to any finish" {
   (damaged, sound) = (in_courtyard(cut_a, no_help), in_courtyard(cut_a_with_back, no_help))
-  var album = Album()
-  for finish in [damaged, sound, finish_of(:doorstep, doorstep(), finish_a, no_help)] {
-    album.add(finish)
-  }
-
+  album = album_of([damaged, sound, finish_of(:doorstep, doorstep(), finish_a, no_help)])
   room = each(Room.doorstep, Room.courtyard)
   worst = finish_of(room, doorstep(), finish_b, unrecorded)
   (path, value) = each(
@@ -145,11 +144,7 @@ test "a true finish of one floor is no entry for another" {
 }
 
 test "an entry that's been given another's name doesn't cost that one its finish" {
-  var album = Album()
-  for room in [Room.doorstep, Room.pantry] {
-    album.add(finish_of(room, room.puzzle(), room.puzzle().answer.write(), no_help))
-  }
-
+  album = album_of([Room.doorstep, Room.pantry].map(room => solved(room, room.puzzle(), no_help)))
   (lost, kept) = each(("doorstep", "pantry"), ("pantry", "doorstep"))
   salvaged = Album.read(json.encode(album).replace(lost, kept)) else panic("it's still an album")
   expect salvaged.best(lost) is none and shown_at(salvaged, kept) == shown_at(album, kept)

@@ -1,26 +1,17 @@
 import json
-import test_tabs { BrowserTab, css, open_blank_tab, open_tab, wait }
-import ./album { Album }
-import ./helpers { cards, enter, fill, finish_a, lay, pantry_finish, shown, standing, unheard_by }
+import test_tabs { BrowserTab, css, open_tab, wait }
+import ./album { album_of, solved }
+import ./helpers {
+  album_key, all_bird, all_fish, cards, enter, fill, finish_a, gold, ground, lay, open_with,
+  pantry_finish, rooms_key, shown, silver, standing, unheard_by,
+}
 import ./medals { Help, no_help, unrecorded }
 import ./puzzle { Puzzle }
 
 with test_tabs
 
-const album_key = "fish-to-fowl-album"
-
-fn solved(room: Room, take puzzle: Puzzle, help: Help) -> Finish {
-  puzzle.resume(copy puzzle.answer)
-  Finish.of(room, puzzle, help) else panic("its arrangement finishes it")
-}
-
 fn tab_with(finishes: [Finish]) -> BrowserTab {
-  var album = Album()
-  for finish in finishes { album.add(finish) }
-  tab = open_blank_tab()
-  tab.store(:local, album_key, json.encode(album))
-  tab.visit("/")
-  tab
+  open_with(album_key, json.encode(album_of(finishes)))
 }
 
 fn card(name: Str) -> Text { css(".page-card[aria-label*='{name}'] .open") }
@@ -56,18 +47,18 @@ test "an entry opens by keyboard to show its words and its own creatures, and no
   tab = tab_with([solved(:pantry, Room.pantry.puzzle(), no_help)])
   lay(tab, 2, 1, "bask")
   tab.type("Word", "bu")
-  before = (tab.screen(), tab.stored(:local, "fish-to-fowl"), tab.stored(:local, album_key))
+  before = (tab.screen(), tab.stored(:local, rooms_key), tab.stored(:local, album_key))
   tab.press_in("Album", "enter")
   for key in ["tab", "enter", "?", "backspace", "x", "control+z"] { tab.press(key) }
   expect tab.texts(css(".plate .word")).join(" ") == pantry_finish.join(" ")
   expect tab.texts(css(".plate .fixed .word")) == ["HARD", "HAWK", "HARD", "CARP"]
-  expect tab.attribute(css(".plate > :nth-child(9) .ground"), "fill") == "#143a66ff"
-  expect tab.attribute(css(".plate > :nth-child(4) .ground"), "fill") == "#fde7b5ff"
+  expect ground(tab, ".plate > :nth-child(9)") == all_fish
+  expect ground(tab, ".plate > :nth-child(4)") == all_bird
   tab.press("escape")
   expect tab.is_focused(card("Pantry"))
   tab.press("escape")
   expect tab.is_focused("Album")
-  expect (tab.screen(), tab.stored(:local, "fish-to-fowl"), tab.stored(:local, album_key)) == before
+  expect (tab.screen(), tab.stored(:local, rooms_key), tab.stored(:local, album_key)) == before
 }
 
 test "each tab's album has the other's finishes, whether or not it heard of them" {
@@ -165,7 +156,7 @@ test "Play again sets out a courtyard floor, and one Undo brings back what the r
   tab.click("Play again: The Courtyard, SHAD to TEAL")
   expect tab.texts(css(".progress :is(h2, span)"))
     == ["The Courtyard", "SHAD to TEAL", "0 of 11 laid"]
-  expect shown(tab) == fresh and standing(tab) == "Gold in reach, 0 hints"
+  expect shown(tab) == fresh and standing(tab) == gold
   tab.click("Undo")
   expect shown(tab) == large and standing(tab) == "Bronze in reach, 1 hint"
   expect tab.is_visible("1 of 26 laid") and tab.is_disabled("Undo")
@@ -183,7 +174,7 @@ test "Play again from an opened entry keeps this room's Undo, and leaves the key
   for key in ["tab", "enter"] { tab.press(key) }
   expect tab.count(css("dialog")) == 0 and tab.is_visible("0 of 6 laid")
   tab.press("control+z")
-  expect tab.is_visible("1 of 6 laid") and standing(tab) == "Silver in reach, 0 hints"
+  expect tab.is_visible("1 of 6 laid") and standing(tab) == silver
   expect tab.is_enabled("Undo")
 }
 

@@ -1,12 +1,12 @@
 import test_tabs { css, open_blank_tab, open_tab }
-import ./helpers { enter }
+import ./helpers { all_bird, all_fish, enter, ground }
 
 with test_tabs
 
 test "the frieze runs from the sea to the sky" {
   tab = open_tab("/")
-  expect tab.attribute(css(".frieze > :first-child .ground"), "fill") == "#143a66ff"
-  expect tab.attribute(css(".frieze > :last-child .ground"), "fill") == "#fde7b5ff"
+  expect ground(tab, ".frieze > :first-child") == all_fish
+  expect ground(tab, ".frieze > :last-child") == all_bird
 }
 
 test "the largest floor fits a phone, with the words for a tile on the same screen" {

@@ -2,8 +2,8 @@
 import random
 import test_tabs { BrowserTab, css, open_blank_tab, open_tab, wait }
 import ./helpers {
-  award, enter, fill, finish_a, flip_offer, kill, lay, mark, medals, shown, standing, stored_texts,
-  verdict,
+  album_key, award, enter, fill, finish_a, flip_offer, gold, kill, lay, mark, medals, rooms_key,
+  shown, silver, standing, stored_texts, unaided_tab, verdict,
 }
 
 with test_tabs
@@ -62,8 +62,7 @@ test "whatever was played, and wherever the disk stopped, a kill changes nothing
 
 test "a switch that comes back on after a kill costs nothing" {
   set_time_limit(120s)
-  tab = open_tab("/")
-  flip_offer(tab)
+  tab = unaided_tab()
   lay(tab, 0, 0, "back")
   on_disk = stored_texts(tab)
   enter(tab, "pantry")
@@ -71,7 +70,7 @@ test "a switch that comes back on after a kill costs nothing" {
   enter(tab, "doorstep")
   reopened = kill(tab, on_disk)
   expect reopened.is_checked("Show the words that fit")
-  expect standing(reopened) == "Gold in reach, 0 hints"
+  expect standing(reopened) == gold
 }
 
 test "the help that another window's switch cost survives a kill" {
@@ -84,7 +83,7 @@ test "the help that another window's switch cost survives a kill" {
   wait(1s)
   second.close()
   reopened = kill(first, on_disk)
-  expect reopened.is_visible("The Pantry") and standing(reopened) == "Silver in reach, 0 hints"
+  expect reopened.is_visible("The Pantry") and standing(reopened) == silver
 }
 
 test "a save that's newer than the backup is left alone" {
@@ -115,8 +114,8 @@ const album_before_backups =
 test "a save from before backups opens whole, and what's played on it survives a kill" {
   set_time_limit(120s)
   tab = open_blank_tab()
-  tab.store(:local, "fish-to-fowl", rooms_before_backups)
-  tab.store(:local, "fish-to-fowl-album", album_before_backups)
+  tab.store(:local, rooms_key, rooms_before_backups)
+  tab.store(:local, album_key, album_before_backups)
   on_disk = stored_texts(tab)
   tab.visit("/")
   wait(1s)
@@ -131,8 +130,7 @@ test "a save from before backups opens whole, and what's played on it survives a
 
 test "what's played after one kill survives another" {
   set_time_limit(120s)
-  tab = open_tab("/")
-  flip_offer(tab)
+  tab = unaided_tab()
   on_disk = stored_texts(tab)
   wait(10s)
   lay(tab, 0, 0, "back")

@@ -1,5 +1,8 @@
 import test_tabs { BrowserTab, css, open_blank_tab, open_tab, wait }
-import ./helpers { enter, hold, lay, mark, offered, selected, shown, tile }
+import ./helpers {
+  enter, flip_offer, ground, half_bird, hint_at, hold, lay, mark, offered, quarter_bird, selected,
+  shown, tile,
+}
 
 with test_tabs
 
@@ -100,16 +103,9 @@ test "a tile with no neighbors takes any word, even one that stays an egg" {
   expect tab.texts(css(".whereabouts")) == ["No ladder leads here, so it stays an egg."]
 }
 
-fn hinted(tab: BrowserTab, row: Int, column: Int) -> Text {
-  tab.click(tile(row, column))
-  tab.click("Hint")
-  tab.value("Word")
-}
-
 test "a hint types a word for the player to lay" {
   tab = open_tab("/")
-  tab.click(tile(0, 0))
-  tab.click("Hint")
+  hint_at(tab, 0, 0)
   expect tab.texts(css(".tip")) == ["The floor can still be finished, with BACK on this tile."]
   expect tab.value("Word") == "BACK" and tab.is_visible("0 of 6 laid")
   tab.press("enter")
@@ -133,27 +129,27 @@ test "a hint keeps to the floor that the last one led toward" {
   set_time_limit(120s)
   tab = open_tab("/")
   enter(tab, "pantry")
-  expect hinted(tab, 1, 0) == "WARP"
+  expect hint_at(tab, 1, 0) == "WARP"
   lay(tab, 0, 0, "yard")
-  expect hinted(tab, 1, 0) == "CARD"
+  expect hint_at(tab, 1, 0) == "CARD"
   tab.click("Undo")
   expect tab.is_visible("0 of 8 laid")
-  expect hinted(tab, 1, 0) == "CARD" and hinted(tab, 0, 0) == "YARD"
+  expect hint_at(tab, 1, 0) == "CARD" and hint_at(tab, 0, 0) == "YARD"
 
   // Another room's hints owe nothing to that one.
   enter(tab, "doorstep")
-  expect hinted(tab, 0, 0) == "BACK"
+  expect hint_at(tab, 0, 0) == "BACK"
 }
 
 test "a hint that's asked for on a filled tile is for the next empty one" {
   tab = open_tab("/")
-  expect hinted(tab, 0, 2) == "DUSK" and selected(tab) == "tile-1-2"
+  expect hint_at(tab, 0, 2) == "DUSK" and selected(tab) == "tile-1-2"
 }
 
 test "the words that fit can be hidden, which is remembered, and typing still works" {
   tab = open_tab("/")
   expect offered(tab) == ["BASK"]
-  tab.click("Show the words that fit")
+  flip_offer(tab)
   tab.reload()
   expect offered(tab).is_empty()
   tab.type("Word", "bask")
@@ -211,12 +207,12 @@ test "the field keeps only four letters, whatever is typed or pasted" {
 // BASK is a quarter of the way from BASS to DUCK, and BUSK is half.
 test "the offered words and the portrait show their own creatures" {
   tab = open_tab("/")
-  expect tab.attribute(css("[role=option] .ground"), "fill") == "#1d6590ff"
+  expect ground(tab, "[role=option]") == quarter_bird
   lay(tab, 2, 1, "bask")
   tab.click(tile(2, 1))
-  expect tab.attribute(css(".portrait .ground"), "fill") == "#1d6590ff"
+  expect ground(tab, ".portrait") == quarter_bird
   tab.click(tile(2, 2))
-  expect tab.attribute(css(".portrait .ground"), "fill") == "#58b0b0ff"
+  expect ground(tab, ".portrait") == half_bird
 }
 
 fn phone() -> BrowserTab {

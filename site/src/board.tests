@@ -1,19 +1,9 @@
 import random
-import test_tabs { BrowserTab, css, open_tab, role }
-import ./helpers { enter, lay, shown, tile }
+import test_tabs { css, open_tab, role }
+import ./helpers { all_bird, all_fish, enter, ground, half_bird, lay, quarter_bird, shown, tile }
 import ./words
 
 with test_tabs
-
-// The color behind a creature says how much of a bird it is.
-const all_fish = "#143a66ff"
-const quarter_bird = "#1d6590ff"
-const half_bird = "#58b0b0ff"
-const all_bird = "#fde7b5ff"
-
-fn ground(tab: BrowserTab, picture: Str) -> Text? {
-  tab.attribute(css("{picture} .ground"), "fill")
-}
 
 test "the first floor shows its fixed words, and how many words fit beside them" {
   tab = open_tab("/")

@@ -1,25 +1,18 @@
 import test_tabs { BrowserTab, css, open_tab, wait }
 import ./album { Album }
 import ./helpers {
-  award, enter, fill, finish_a, finish_b, finish_c, flip_offer, lay, medals, pantry_finish,
-  standing, tile, unheard_by, verdict,
+  album_key, all_bird, all_fish, award, enter, fill, finish_a, finish_b, finish_c, flip_offer,
+  ground, half_bird, lay, medals, pantry_finish, quarter_bird, standing, three_quarters_bird, tile,
+  unaided_tab, unheard_by, verdict,
 }
 
 with test_tabs
 
-fn finish_doorstep(tab: BrowserTab) {
-  lay(tab, 2, 1, "bask")
-  lay(tab, 1, 0, "bask")
-  lay(tab, 1, 1, "busk")
-  lay(tab, 1, 2, "dusk")
-  lay(tab, 0, 1, "buck")
-  expect not tab.is_visible("Fins into wings!")
-  lay(tab, 0, 0, "back")
-}
-
 test "the last tile finishes the floor, and leads on to the next room" {
   tab = open_tab("/")
-  finish_doorstep(tab)
+  fill(tab, finish_a[..2])
+  expect tab.is_visible("5 of 6 laid") and not tab.is_visible("Fins into wings!")
+  fill(tab, finish_a)
   expect tab.is_visible("Fins into wings!") and tab.is_disabled("Hint")
   expect tab.texts(css(".finale p")) == ["BASS became DUCK across 9 tiles, in 7 different words."]
   tab.click("On to The Pantry")
@@ -30,7 +23,7 @@ test "the last tile finishes the floor, and leads on to the next room" {
 
 test "lifting a tile reopens a finished floor" {
   tab = open_tab("/")
-  finish_doorstep(tab)
+  fill(tab, finish_a)
   tab.click("Lift")
   expect not tab.is_visible("Fins into wings!") and tab.is_visible("5 of 6 laid")
 }
@@ -39,13 +32,13 @@ test "lifting a tile reopens a finished floor" {
 // 75 and 100 percent bird along the diagonals.
 test "a finished floor turns fins into wings" {
   tab = open_tab("/")
-  finish_doorstep(tab)
-  grounds = ["#143a66ff", "#1d6590ff", "#58b0b0ff", "#c4e0ccff", "#fde7b5ff"]
+  fill(tab, finish_a)
+  grounds = [all_fish, quarter_bird, half_bird, three_quarters_bird, all_bird]
   wing_tips = ["47.0 44.0", "38.2 33.4", "29.4 22.8", "20.5 12.2", "17.0 8.0"]
   for row in 0..3 {
     for column in 0..3 {
       (id, steps) = ("#tile-{row}-{column}", 2 - row + column)
-      expect tab.attribute(css("{id} .ground"), "fill") == grounds[steps]
+      expect ground(tab, id) == grounds[steps]
       wing = tab.attribute(css("{id} .near-wing path:first-child"), "d") else ""
       expect wing.words().list()[6..8].join(" ") == wing_tips[steps]
     }
@@ -53,8 +46,7 @@ test "a finished floor turns fins into wings" {
 }
 
 test "turning the offer on and off again costs the finish its gold" {
-  tab = open_tab("/")
-  flip_offer(tab)
+  tab = unaided_tab()
   lay(tab, 0, 0, "back")
   for _ in 0..2 { flip_offer(tab) }
   tab.click("Undo")
@@ -64,8 +56,7 @@ test "turning the offer on and off again costs the finish its gold" {
 }
 
 test "the offer is free on a finished floor, until a word is laid with it on" {
-  tab = open_tab("/")
-  flip_offer(tab)
+  tab = unaided_tab()
   fill(tab, finish_a)
   flip_offer(tab)
   tab.press("?")
@@ -91,8 +82,7 @@ test "a finish shows another tab's hint, whether or not it was heard of" {
 const kept = "The album kept this finish."
 
 test "a finish after a lift can replace the first, and outlasts Start over and a reload" {
-  tab = open_tab("/")
-  flip_offer(tab)
+  tab = unaided_tab()
   fill(tab, finish_b)
   expect award(tab) == "Gold, 0 hints" and verdict(tab) == kept
   expect tab.has_text(css(".finale p"), "in 6 different words")
@@ -134,8 +124,7 @@ const unsaved = "This finish couldn't be saved on this device."
 
 test "a finish isn't said to be kept until storage has had room for it" {
   set_time_limit(120s)
-  tab = open_tab("/")
-  flip_offer(tab)
+  tab = unaided_tab()
   fill(tab, finish_a[..2])
   tab.set_storage_full(true)
   lay(tab, 2, 1, "bask")
@@ -154,7 +143,7 @@ type Interlude = nothing | room_is_made | storage_fills | other_tab_finishes
 
 // The line on a floor that's lying finished has to agree with what a reload would find.
 fn expect_true_verdict(tab: BrowserTab, room: Str) {
-  stored = Album.read(tab.stored(:local, "fish-to-fowl-album") else "")
+  stored = Album.read(tab.stored(:local, album_key) else "")
   expect verdict(tab) == if stored?.best(room) is none { unsaved } else { kept }
 }
 

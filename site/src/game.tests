@@ -1,7 +1,8 @@
 // Fill singles, as it's played on the page.
 import test_tabs { BrowserTab, css, open_tab, wait }
 import ./helpers {
-  award, flip_offer, hold, mark, medals, selected, shown, standing, tile, unheard_by, verdict,
+  award, flip_offer, gold, hint_at, hold, mark, medals, selected, shown, silver, standing, tile,
+  unheard_by, verdict,
 }
 
 with test_tabs
@@ -100,7 +101,7 @@ test "with no single, the key does nothing" {
   tab.focus("Hint")
   tab.press("!")
   expect tab.is_visible("0 of 11 laid") and tab.is_disabled("Undo") and tab.is_focused("Hint")
-  expect standing(tab) == "Gold in reach, 0 hints" and said(tab) == ""
+  expect standing(tab) == gold and said(tab) == ""
 }
 
 test "the key is left alone in the field and in a dialog, as ? is" {
@@ -172,8 +173,7 @@ test "what was laid is said until a tile is selected or a move is made" {
 
 test "a press clears a hint, which counts again if it's asked for again" {
   tab = open_tab("/")
-  tab.click(tile(0, 0))
-  tab.click("Hint")
+  hint_at(tab, 0, 0)
   tab.press("!")
   expect said(tab) == "Laid 1 tile." and tab.value("Word") == "" and selected(tab) == "tile-0-0"
   expect standing(tab) == "Bronze in reach, 1 hint"
@@ -185,8 +185,8 @@ test "a press uses the offer even with the switch off, and Undo doesn't take tha
   tab = open_tab("/")
   if each(false, true) { flip_offer(tab) }
   tab.click("Fill singles")
-  expect standing(tab) == "Silver in reach, 0 hints"
+  expect standing(tab) == silver
   tab.click("Undo")
   tab.reload()
-  expect standing(tab) == "Silver in reach, 0 hints" and tab.is_visible("0 of 6 laid")
+  expect standing(tab) == silver and tab.is_visible("0 of 6 laid")
 }

@@ -1,5 +1,5 @@
 // Ways for page tests to work the floor and read it back.
-import test_tabs { BrowserTab, css, open_blank_tab, wait }
+import test_tabs { BrowserTab, css, open_blank_tab, open_tab, wait }
 import ./rooms { Room }
 
 pub fn tile(row: Int, column: Int) -> Text { css("#tile-{row}-{column}") }
@@ -15,6 +15,17 @@ pub fn mark(tab: BrowserTab, row: Int, column: Int) -> Text {
 pub fn selected(tab: BrowserTab) -> Text? { tab.attribute(css(".tile[aria-current=true]"), "id") }
 
 pub fn offered(tab: BrowserTab) -> List<Text> { tab.texts(css("[role=option]")) }
+
+// The color behind a creature says how much of a bird it is.
+pub const all_fish = "#143a66ff"
+pub const quarter_bird = "#1d6590ff"
+pub const half_bird = "#58b0b0ff"
+pub const three_quarters_bird = "#c4e0ccff"
+pub const all_bird = "#fde7b5ff"
+
+pub fn ground(tab: BrowserTab, picture: Str) -> Text? {
+  tab.attribute(css("{picture} .ground"), "fill")
+}
 
 pub fn lay(tab: BrowserTab, row: Int, column: Int, word: Str) {
   tab.click(tile(row, column))
@@ -40,39 +51,68 @@ pub fn standing(tab: BrowserTab) -> Text {
   tab.texts(css(".standing b, .standing span")).join(", ")
 }
 
+pub const gold = "Gold in reach, 0 hints"
+pub const silver = "Silver in reach, 0 hints"
+
 pub fn flip_offer(tab: BrowserTab) { tab.click("Show the words that fit") }
 
-pub fn hint_at(tab: BrowserTab, row: Int, column: Int) {
+// Opens the page, and turns the switch off.
+pub fn unaided_tab() -> BrowserTab {
+  tab = open_tab("/")
+  flip_offer(tab)
+  tab
+}
+
+// Returns the word that the hint types, if any.
+pub fn hint_at(tab: BrowserTab, row: Int, column: Int) -> ignorable Text {
   tab.click(tile(row, column))
   tab.click("Hint")
+  tab.value("Word")
+}
+
+// The keys are spelled out here, and not taken from the code, so a test fails if one changes.
+pub const rooms_key = "fish-to-fowl"
+pub const album_key = "fish-to-fowl-album"
+
+// The texts that a browser has stored, by key.
+pub fn stored_texts(tab: BrowserTab) -> Map<Text, Text?> {
+  Map.of(tab.stored_keys(:local), key => (key, tab.stored(:local, key)))
+}
+
+pub fn store_texts(tab: BrowserTab, texts: Map<Text, Text?>, is_heard: Bool = true) {
+  for key, text in texts { tab.store(:local, key, text, is_heard: is_heard) }
+}
+
+// Opens the page once this text has been stored.
+pub fn open_with(key: Str, text: Str) -> BrowserTab {
+  tab = open_blank_tab()
+  tab.store(:local, key, text)
+  tab.visit("/")
+  tab
+}
+
+// Opens the page in a browser that has these texts stored, and no others.
+pub fn open_with_only(texts: Map<Text, Text?>, browser: Str = "tab") -> BrowserTab {
+  tab = open_blank_tab(browser: browser)
+  for key in tab.stored_keys(:local) { tab.store(:local, key, none) }
+  store_texts(tab, texts)
+  tab.visit("/")
+  tab
 }
 
 // Takes steps in another tab, and leaves this one as unaware of their saves as a frozen tab is.
 pub fn unheard_by(tab: BrowserTab, steps: fn(BrowserTab)) {
-  other = open_blank_tab(browser: "elsewhere")
-  for key in tab.stored_keys(:local) { other.store(:local, key, tab.stored(:local, key)) }
-  other.visit("/")
+  other = open_with_only(stored_texts(tab), browser: "elsewhere")
   steps(other)
-  for key in other.stored_keys(:local) {
-    tab.store(:local, key, other.stored(:local, key), is_heard: false)
-  }
-
+  store_texts(tab, stored_texts(other), is_heard: false)
   other.close()
-}
-
-// The texts that the browser has stored, by key.
-pub fn stored_texts(tab: BrowserTab) -> Map<Text, Text?> {
-  Map.of(tab.stored_keys(:local), key => (key, tab.stored(:local, key)))
 }
 
 // Kills the browser, whose disk only has the texts in `on_disk`, and opens the page again.
 pub fn kill(tab: BrowserTab, on_disk: Map<Text, Text?>) -> BrowserTab {
   wait(5s)
   tab.close()
-  reopened = open_blank_tab()
-  for key in reopened.stored_keys(:local) { reopened.store(:local, key, none) }
-  for key, text in on_disk { reopened.store(:local, key, text) }
-  reopened.visit("/")
+  reopened = open_with_only(on_disk)
   wait(1s)
   reopened
 }
@@ -81,6 +121,12 @@ pub fn kill(tab: BrowserTab, on_disk: Map<Text, Text?>) -> BrowserTab {
 pub const finish_a: List<Text> = ["BACK BUCK DUCK", "BASK BUSK DUSK", "BASS BASK BUSK"]
 pub const finish_b: List<Text> = ["BACK BUCK DUCK", "BASK BUSK BUCK", "BASS BASK BUSK"]
 pub const finish_c: List<Text> = ["BACK BUCK DUCK", "BASK BACK BUCK", "BASS BASK BUSK"]
+
+pub const pantry_finish: List<Text> = [
+  "HARP HARD HARK HAWK",
+  "WARP WARD HARD HARK",
+  "CARP CARD LARD LARK",
+]
 
 // Lays these words on all the tiles that are empty.
 pub fn fill(tab: BrowserTab, rows: [Text]) {
@@ -113,9 +159,3 @@ pub fn cards(tab: BrowserTab) -> List<Text> {
     .chunks(4)
     .map(it => it.join(" | "))
 }
-
-pub const pantry_finish: List<Text> = [
-  "HARP HARD HARK HAWK",
-  "WARP WARD HARD HARK",
-  "CARP CARD LARD LARK",
-]

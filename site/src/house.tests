@@ -1,5 +1,5 @@
 import test_tabs { css, open_tab }
-import ./helpers { enter, lay, shown, tile }
+import ./helpers { all_fish, enter, ground, lay, shown, tile }
 
 with test_tabs
 
@@ -15,8 +15,7 @@ test "each room keeps its own work, and its card shows it" {
   expect tab.texts(css("#room-doorstep small")) == ["BASS to DUCK", "1 of 6 laid"]
   expect tab.texts(css("#room-great_hall small")) == ["FISH to FOWL", "0 of 26 laid"]
   expect tab.count(css("#room-doorstep .picture")) == 4
-  fish_corner = css("#room-doorstep .miniature > :nth-child(7) .ground")
-  expect tab.attribute(fish_corner, "fill") == "#143a66ff"
+  expect ground(tab, "#room-doorstep .miniature > :nth-child(7)") == all_fish
   tab.click(css("#room-doorstep"))
   expect shown(tab) == doorstep
 }

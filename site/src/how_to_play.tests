@@ -1,4 +1,5 @@
 import test_tabs { css, open_tab }
+import ./helpers { all_bird, ground }
 
 with test_tabs
 
@@ -6,7 +7,7 @@ test "the slider turns a fish into a bird, and keys in the dialog don't reach th
   tab = open_tab("/")
   tab.click("How to play")
   tab.type(css("input[type=range]"), "100")
-  expect tab.attribute(css(".specimen .ground"), "fill") == "#fde7b5ff"
+  expect ground(tab, ".specimen") == all_bird
   tab.press("b")
   tab.press("escape")
   expect tab.value("Word") == "" and tab.count(css("dialog")) == 0

@@ -7,6 +7,7 @@ import ./switch
 const max_shown = 48
 
 live is_offering = switch.is_on and not (game.neighbors.is_empty() and game.draft.is_empty())
+
 live offered = match game.outlook {
   :open(words) if @is_offering =>
     words.filter(word => word.starts_with(game.draft) and word != game.selected_word)

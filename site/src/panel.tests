@@ -1,18 +1,10 @@
-import test_tabs { BrowserTab, css, open_blank_tab, open_tab, wait }
+import test_tabs { BrowserTab, css, open_tab, wait }
 import ./helpers {
-  enter, flip_offer, hint_at, lay, selected, standing, stored_texts, tile, unheard_by,
+  enter, flip_offer, gold, hint_at, lay, open_with_only, rooms_key, selected, silver, standing,
+  store_texts, stored_texts, tile, unaided_tab, unheard_by,
 }
 
 with test_tabs
-
-const gold = "Gold in reach, 0 hints"
-const silver = "Silver in reach, 0 hints"
-
-fn unaided_tab() -> BrowserTab {
-  tab = open_tab("/")
-  flip_offer(tab)
-  tab
-}
 
 test "each new hint counts, and only a new attempt is without them" {
   set_time_limit(120s)
@@ -152,9 +144,7 @@ test "the switch uses the offer in another tab's room only if that tab is on scr
 
 // A window in `room` that shares no storage with `tab`, but starts with a copy of it.
 fn window_beside(tab: BrowserTab, name: Str, room: Str) -> BrowserTab {
-  window = open_blank_tab(browser: name)
-  for key, text in stored_texts(tab) { window.store(:local, key, text) }
-  window.visit("/")
+  window = open_with_only(stored_texts(tab), browser: name)
   enter(window, room)
   window
 }
@@ -163,10 +153,7 @@ fn window_beside(tab: BrowserTab, name: Str, room: Str) -> BrowserTab {
 // Their saves then land in turn, after whatever `tab` has done `meanwhile`.
 fn heard_at_once(tab: BrowserTab, windows: [BrowserTab], meanwhile: fn()) {
   heard = stored_texts(tab)
-  for window in windows {
-    for key, text in heard { window.store(:local, key, text) }
-  }
-
+  for window in windows { store_texts(window, heard) }
   meanwhile()
   wait(1s)
   for window in windows {
@@ -232,13 +219,13 @@ test "the switch costs gold just if the page was on screen at the time, whenever
   if is_away { tab.hide() }
   wait(1s)
   for _ in 0..flips { flip_offer(other) }
-  save = other.stored(:local, "fish-to-fowl")
-  tab.store(:local, "fish-to-fowl", save, is_heard: hearing == :at_once)
+  save = other.stored(:local, rooms_key)
+  tab.store(:local, rooms_key, save, is_heard: hearing == :at_once)
   wait(1s)
   tab.show()
   if hearing == :once_back {
-    tab.store(:local, "fish-to-fowl", none, is_heard: false)
-    tab.store(:local, "fish-to-fowl", save)
+    tab.store(:local, rooms_key, none, is_heard: false)
+    tab.store(:local, rooms_key, save)
   }
 
   // Lifting nothing is a move.
@@ -255,7 +242,7 @@ test "the switch costs gold just if the page was on screen at the time, whenever
 
 test "the switch in a tab from before backups costs gold too" {
   tab = unaided_tab()
-  tab.store(:local, "fish-to-fowl", `{"shows_words": true}`)
+  tab.store(:local, rooms_key, `{"shows_words": true}`)
   expect standing(tab) == silver
 }
 

@@ -1,8 +1,8 @@
 import json
-import test_tabs { BrowserTab, css, open_blank_tab, open_tab, wait }
+import test_tabs { BrowserTab, css, open_tab, wait }
 import ./helpers {
-  award, cards, enter, fill, finish_a, finish_b, flip_offer, hint_at, lay, medals, pantry_finish,
-  selected, shown, standing, tile, unheard_by, verdict,
+  album_key, award, cards, enter, fill, finish_a, finish_b, flip_offer, gold, hint_at, lay, medals,
+  open_with, pantry_finish, rooms_key, selected, shown, standing, tile, unheard_by, verdict,
 }
 
 with test_tabs
@@ -72,7 +72,7 @@ test "a tab follows a new plan, even if the same words are down" {
   lay(tab, 3, 1, "sham")
   plan =
     `["SEAT sear tear TEAL", "scat SCAR sear seal", "scad scam seam SEAS", "SHAD SHAM spam spas"]`
-  tab.store(:local, "fish-to-fowl", `{"courtyard_plan": ` + plan + "}")
+  tab.store(:local, rooms_key, `{"courtyard_plan": ` + plan + "}")
   wait(1s)
   expect tab.texts(css(".tile.fixed .word")) == ["SEAT", "TEAL", "SCAR", "SEAS", "SHAD", "SHAM"]
 }
@@ -80,7 +80,7 @@ test "a tab follows a new plan, even if the same words are down" {
 test "a tab that hasn't heard of another's word doesn't save over it" {
   tab = open_tab("/")
   unheard = `{"floors": {"doorstep": [". . DUCK", ". . DUSK", "BASS . BUSK"]}}`
-  tab.store(:local, "fish-to-fowl", unheard, is_heard: false)
+  tab.store(:local, rooms_key, unheard, is_heard: false)
   lay(tab, 2, 1, "bask")
   expect tab.texts(css(".complaint")) == ["Another tab had changed this floor, so try that again."]
   tab.reload()
@@ -101,7 +101,7 @@ fn make(tab: BrowserTab, move: Move) {
     :undo => tab.click("Undo")
     :redo => tab.click("Redo")
     :enter => enter(tab, "doorstep")
-    :hide_words => tab.click("Show the words that fit")
+    :hide_words => flip_offer(tab)
   }
 }
 
@@ -120,9 +120,9 @@ test "whatever a tab does before it hears of another's word, that word and the s
     ("doorstep", `". . DUCK", ". . DUSK", "BASS . BUSK"`, "DUSK"),
   )
 
-  var save = json.parse(tab.stored(:local, "fish-to-fowl") else "").tree()
+  var save = json.parse(tab.stored(:local, rooms_key) else "").tree()
   expect save.put_at(["floors", room], json.parse("[{rows}]").tree())
-  tab.store(:local, "fish-to-fowl", save.json(), is_heard: false)
+  tab.store(:local, rooms_key, save.json(), is_heard: false)
   (move, before) = (each(Move.all), shown(tab))
   make(tab, move)
   screen = shown(tab)
@@ -148,7 +148,7 @@ test "a saved floor that breaks a rule is dropped, and the other rooms are kept"
   tab = open_tab("/")
   tab.store(
     :local,
-    "fish-to-fowl",
+    rooms_key,
     `{"floors": {"doorstep": ` + damaged + `, "pantry": ` + pantry + "}}",
   )
   tab.reload()
@@ -171,7 +171,7 @@ test "a damaged plan gives way to the courtyard's first floor, and the other roo
   tab = open_tab("/")
   tab.store(
     :local,
-    "fish-to-fowl",
+    rooms_key,
     `{"last_room": "courtyard", "floors": ` + floors + `, "courtyard_plan": ` + damaged + "}",
   )
   tab.reload()
@@ -182,10 +182,8 @@ test "a damaged plan gives way to the courtyard's first floor, and the other roo
 }
 
 test "a saved floor that isn't even rows of words doesn't cost another room its work" {
-  tab = open_blank_tab()
   floors = `{"doorstep": [". . DUCK", ". . .", "BASS BASK BUSK"], "pantry": 7}`
-  tab.store(:local, "fish-to-fowl", `{"floors": ` + floors + "}")
-  tab.visit("/")
+  tab = open_with(rooms_key, `{"floors": ` + floors + "}")
   expect tab.texts(css(".progress span")) == ["BASS to DUCK", "1 of 6 laid"]
 }
 
@@ -221,9 +219,7 @@ test "a value of any type in any part of the save costs only that part, even aft
   part = each("last_room", "shows_words", "floors", "floors.doorstep", "courtyard_plan")
   var save = json.parse(worked).tree()
   expect save.put_at(part.split('.').list(), json.parse(each("7", `[null]`, `{"a": {}}`)).tree())
-  tab = open_blank_tab()
-  tab.store(:local, "fish-to-fowl", save.json())
-  tab.visit("/")
+  tab = open_with(rooms_key, save.json())
 
   // Lifting nothing saves, and changes no floor.
   tab.press("backspace")
@@ -233,7 +229,7 @@ test "a value of any type in any part of the save costs only that part, even aft
 
 test "a save that can't be read, or names no room, opens at the Doorstep and is saved over" {
   tab = open_tab("/")
-  tab.store(:local, "fish-to-fowl", each(`{"floors": {"doors`, `{"last_room": "attic"}`))
+  tab.store(:local, rooms_key, each(`{"floors": {"doors`, `{"last_room": "attic"}`))
   tab.reload()
   expect tab.is_visible("BASS to DUCK") and tab.is_visible("0 of 6 laid")
   lay(tab, 2, 1, "bask")
@@ -266,16 +262,14 @@ test "a word that's down with no sound record of its help earns bronze, even onc
   var save = json.parse(worked).tree()
   attempts = json.parse(`{"pantry": ` + damaged + `, "doorstep": ` + sound + "}").tree()
   expect save.put("attempts", attempts)
-  tab = open_blank_tab()
-  tab.store(:local, "fish-to-fowl", save.json())
-  tab.visit("/")
+  tab = open_with(rooms_key, save.json())
   tab.click(tile(2, 1))
   tab.click("Lift")
   tab.click("Hint")
   tab.reload()
   expect standing(tab) == "Bronze in reach, help not recorded" and tab.is_visible("0 of 8 laid")
   tab.click("Start over")
-  expect standing(tab) == "Gold in reach, 0 hints"
+  expect standing(tab) == gold
   enter(tab, "doorstep")
   expect standing(tab) == "Bronze in reach, 3 hints" and tab.is_visible("1 of 6 laid")
 }
@@ -295,15 +289,13 @@ const save_before_medals = """
 
 test "a save from before medals keeps its work, and its finish enters the album below every other" {
   set_time_limit(120s)
-  tab = open_blank_tab()
-  tab.store(:local, "fish-to-fowl", save_before_medals)
-  tab.visit("/")
+  tab = open_with(rooms_key, save_before_medals)
   expect award(tab) == "Bronze, help not recorded" and verdict(tab) == "The album kept this finish."
   enter(tab, "pantry")
   expect tab.texts(css("#tile-1-1 .word")) == ["YARD"]
   expect standing(tab) == "Bronze in reach, help not recorded"
   enter(tab, "porch")
-  expect standing(tab) == "Gold in reach, 0 hints"
+  expect standing(tab) == gold
   enter(tab, "doorstep")
   tab.click("Start over")
   for column in 0..2 { hint_at(tab, 0, column) }
@@ -317,10 +309,10 @@ test "a tab from before medals adds to the album, and takes nothing from it" {
   tab = open_tab("/")
   enter(tab, "pantry")
   fill(tab, pantry_finish)
-  tab.store(:local, "fish-to-fowl", save_before_medals, is_heard: each(false, true))
+  tab.store(:local, rooms_key, save_before_medals, is_heard: each(false, true))
   wait(1s)
   tab.click("Start over")
-  tab.store(:local, "fish-to-fowl", "not even JSON")
+  tab.store(:local, rooms_key, "not even JSON")
   tab.reload()
   expect medals(tab) == ["doorstep Bronze", "pantry Silver"]
 }
@@ -331,7 +323,7 @@ test "a finish in a tab that hasn't heard of another's loses no floor, and no be
   enter(tab, "pantry")
   enter(tab, "doorstep")
   fill(tab, ["BACK BUCK", "BASK BUSK DUSK"])
-  before = tab.stored(:local, "fish-to-fowl")
+  before = tab.stored(:local, rooms_key)
   unheard_by(tab, other => {
     flip_offer(other)
     other.click("Start over")
@@ -341,7 +333,7 @@ test "a finish in a tab that hasn't heard of another's loses no floor, and no be
   })
 
   // With the rooms put back, only the album shows what the other tab did.
-  tab.store(:local, "fish-to-fowl", before, is_heard: false)
+  tab.store(:local, rooms_key, before, is_heard: false)
   fill(tab, finish_a)
   expect award(tab) == "Silver, 0 hints"
   tab.reload()
@@ -368,9 +360,7 @@ test "an album that isn't JSON starts again from the floors that are lying finis
   fill(tab, pantry_finish)
   wait(5s)
   tab.close()
-  reopened = open_blank_tab()
-  reopened.store(:local, "fish-to-fowl-album", `{`)
-  reopened.visit("/")
+  reopened = open_with(album_key, `{`)
   wait(1s)
   expect reopened.texts(css("#notices *")).join("") == ""
   reopened.click("Album")
