@@ -1,7 +1,6 @@
 import test_tabs { BrowserTab, css, open_blank_tab, open_tab, wait }
 import ./helpers {
-  enter, flip_offer, ground, half_bird, hint_at, hold, lay, mark, offered, quarter_bird, selected,
-  shown, tile,
+  enter, ground, half_bird, hint_at, hold, lay, mark, offered, quarter_bird, selected, shown, tile,
 }
 
 with test_tabs
@@ -144,17 +143,6 @@ test "a hint keeps to the floor that the last one led toward" {
 test "a hint that's asked for on a filled tile is for the next empty one" {
   tab = open_tab("/")
   expect hint_at(tab, 0, 2) == "DUSK" and selected(tab) == "tile-1-2"
-}
-
-test "the words that fit can be hidden, which is remembered, and typing still works" {
-  tab = open_tab("/")
-  expect offered(tab) == ["BASK"]
-  flip_offer(tab)
-  tab.reload()
-  expect offered(tab).is_empty()
-  tab.type("Word", "bask")
-  tab.press("enter")
-  expect tab.is_visible("1 of 6 laid")
 }
 
 test "a double click lays one word, and a later click lays another" {

@@ -62,14 +62,14 @@ test "a new floor in the courtyard is drawn from its own ends, and so is the one
 }
 
 // The words beside a tile of the Pantry, which is four wide. `tiles` has "" where there's none.
-fn words_beside(tiles: [Text], at: Int) -> List<Text> {
+pub fn words_beside(tiles: [Text], at: Int) -> List<Text> {
   [(at >= 4, at - 4), (at < 8, at + 4), (at % 4 > 0, at - 1), (at % 4 < 3, at + 1)].filter_map(
     side => if side.0 and tiles[side.1] != "" { some(tiles[side.1]) } else { none }
   )
 }
 
 // What a tile should show, by the rules and with none of the floor's code.
-fn plain_mark(tiles: [Text], at: Int) -> Text {
+pub fn plain_mark(tiles: [Text], at: Int) -> Text {
   if tiles[at] != "" { return tiles[at] }
   beside = words_beside(tiles, at)
   if beside.is_empty() { return "empty" }
@@ -82,7 +82,7 @@ fn plain_mark(tiles: [Text], at: Int) -> Text {
   }
 }
 
-fn plain_choices(tiles: [Text], at: Int) -> List<Text> {
+pub fn plain_choices(tiles: [Text], at: Int) -> List<Text> {
   beside = words_beside(tiles, at)
   words.listed.filter(word => {
     tiles.count(laid => laid == word) < 2
@@ -118,50 +118,4 @@ test "every tile's mark keeps up as words are laid and lifted, and comes back af
   before = shown(tab)
   tab.reload()
   expect shown(tab) == before
-}
-
-test "Fill singles does what the marks say on random floors, and Undo and Redo take it whole" {
-  set_time_limit(120s)
-  tab = open_tab("/")
-  enter(tab, "pantry")
-  start: List<Text> = tab.texts(css(".tile .word, .tile .bed"))
-    .map(mark => if words.is_listed(mark) { mark } else { "" })
-  var tiles = copy start, rng = random.new(1), presses = 0, left_empty = 0
-
-  // Singles are seldom at odds, so it takes a long run to meet some that are.
-  for round in 1..=72 {
-    at = rng.below(12)
-    if tiles[at] == "" and not words_beside(tiles, at).is_empty() {
-      if rng.choice(plain_choices(tiles, at)) is some(word) {
-        tiles[at] = word
-        lay(tab, at / 4, at % 4, word)
-      }
-    }
-
-    marks = List.filled_by(12, other => plain_mark(tiles, other))
-    expect tab.is_enabled("Fill singles") == marks.has("1 word fits")
-    if marks.has("1 word fits") {
-      before = copy tiles
-      for other, mark in marks {
-        if mark != "1 word fits" { continue }
-        word = plain_choices(before, other)[0]
-        if plain_choices(tiles, other).has(word) { tiles[other] = word } else { left_empty += 1 }
-      }
-
-      filled = List.filled_by(12, other => plain_mark(tiles, other))
-      for (button, expected) in [("Fill singles", filled), ("Undo", marks), ("Redo", filled)] {
-        tab.click(button)
-        expect shown(tab) == expected.join(" | ")
-      }
-
-      presses += 1
-    }
-
-    if round % 3 == 0 {
-      tab.click("Start over")
-      tiles = copy start
-    }
-  }
-
-  expect presses > 5 and left_empty > 0
 }

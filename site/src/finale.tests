@@ -2,8 +2,8 @@ import test_tabs { BrowserTab, css, open_tab, wait }
 import ./album { Album }
 import ./helpers {
   album_key, all_bird, all_fish, award, enter, fill, finish_a, finish_b, finish_c, flip_offer,
-  ground, half_bird, lay, medals, pantry_finish, quarter_bird, standing, three_quarters_bird, tile,
-  unaided_tab, unheard_by, verdict,
+  ground, half_bird, lay, medals, pantry_finish, quarter_bird, three_quarters_bird, tile,
+  unaided_tab, verdict,
 }
 
 with test_tabs
@@ -43,40 +43,6 @@ test "a finished floor turns fins into wings" {
       expect wing.words().list()[6..8].join(" ") == wing_tips[steps]
     }
   }
-}
-
-test "turning the offer on and off again costs the finish its gold" {
-  tab = unaided_tab()
-  lay(tab, 0, 0, "back")
-  for _ in 0..2 { flip_offer(tab) }
-  tab.click("Undo")
-  fill(tab, finish_a)
-  expect award(tab) == "Silver, 0 hints" and tab.count(css(".finale .silver")) == 1
-  expect standing(tab) == ""
-}
-
-test "the offer is free on a finished floor, until a word is laid with it on" {
-  tab = unaided_tab()
-  fill(tab, finish_a)
-  flip_offer(tab)
-  tab.press("?")
-  expect award(tab) == "Gold, 0 hints"
-  tab.click(tile(1, 2))
-  for key in ["b", "u", "c", "k", "enter"] { tab.press(key) }
-  expect award(tab) == "Silver, 0 hints"
-  tab.click("Undo")
-  expect award(tab) == "Silver, 0 hints"
-}
-
-test "a finish shows another tab's hint, whether or not it was heard of" {
-  set_time_limit(120s)
-  (first, second) = (open_tab("/"), open_tab("/"))
-  flip_offer(first)
-  wait(1s)
-  if each(false, true) { first.click("Hint") } else { unheard_by(second, it => it.click("Hint")) }
-  fill(second, finish_a)
-  wait(1s)
-  expect award(first) == "Bronze, 1 hint" and award(second) == "Bronze, 1 hint"
 }
 
 const kept = "The album kept this finish."

@@ -1,9 +1,12 @@
 // Fill singles, as it's played on the page.
+import random
 import test_tabs { BrowserTab, css, open_tab, wait }
+import ./board { plain_choices, plain_mark, words_beside }
 import ./helpers {
-  award, flip_offer, gold, hint_at, hold, mark, medals, selected, shown, silver, standing, tile,
-  unheard_by, verdict,
+  award, enter, flip_offer, gold, hint_at, hold, lay, mark, medals, selected, shown, silver,
+  standing, tile, unheard_by, verdict,
 }
+import ./words
 
 with test_tabs
 
@@ -28,7 +31,7 @@ test "a press lays the Doorstep's single, and Undo lifts it" {
 
 test "a new single waits for the next press, and holding the key is one press" {
   tab = open_tab("/")
-  helpers.enter(tab, "kitchen")
+  enter(tab, "kitchen")
   fresh = shown(tab)
   tab.click("Fill singles")
   expect words_down(tab) == ". SLOW . PROW CROW . . . PLOW PROW . . SLOP . . SHAD . . . PLOP"
@@ -45,7 +48,7 @@ test "a new single waits for the next press, and holding the key is one press" {
 
 test "holding Enter on the button is one press too" {
   tab = open_tab("/")
-  helpers.enter(tab, "kitchen")
+  enter(tab, "kitchen")
   tab.focus("Fill singles")
   hold(tab, "enter")
   expect tab.is_visible("2 of 14 laid")
@@ -53,8 +56,8 @@ test "holding Enter on the button is one press too" {
 
 test "a press is one move to undo, redo and save" {
   tab = open_tab("/")
-  helpers.enter(tab, "pantry")
-  helpers.lay(tab, 1, 1, "yard")
+  enter(tab, "pantry")
+  lay(tab, 1, 1, "yard")
   tab.click(tile(0, 0))
   tab.press("!")
   filled = ". HARD HARK HAWK CARD YARD HARD HARK CARP CARD . ."
@@ -70,7 +73,7 @@ test "a press is one move to undo, redo and save" {
 test "a press can finish the floor" {
   tab = open_tab("/")
   for (row, column, word) in [(0, 0, "back"), (1, 1, "busk"), (1, 2, "dusk")] {
-    helpers.lay(tab, row, column, word)
+    lay(tab, row, column, word)
   }
 
   tab.click("Fill singles")
@@ -85,7 +88,7 @@ test "a press can finish the floor" {
 
 test "a press works on a floor that can't be finished, and clears the typed letters" {
   tab = open_tab("/")
-  helpers.lay(tab, 0, 0, "fish")
+  lay(tab, 0, 0, "fish")
   tab.click(tile(1, 1))
   tab.type("Word", "bu")
   tab.click("Fill singles")
@@ -96,7 +99,7 @@ test "a press works on a floor that can't be finished, and clears the typed lett
 
 test "with no single, the key does nothing" {
   tab = open_tab("/")
-  helpers.enter(tab, "porch")
+  enter(tab, "porch")
   expect tab.is_disabled("Fill singles") and not shown(tab).contains("1 word fits")
   tab.focus("Hint")
   tab.press("!")
@@ -117,7 +120,7 @@ test "the key is left alone in the field and in a dialog, as ? is" {
 
 test "two tabs follow each other's presses" {
   (first, second) = (open_tab("/"), open_tab("/"))
-  for tab in [first, second] { helpers.enter(tab, "kitchen") }
+  for tab in [first, second] { enter(tab, "kitchen") }
   first.click("Fill singles")
   wait(1s)
   expect mark(second, 0, 3) == "PROW" and mark(second, 1, 4) == "PROW"
@@ -132,7 +135,7 @@ test "two tabs follow each other's presses" {
 
 test "a tab that hasn't heard of another's press lays no single that it wasn't showing" {
   tab = open_tab("/")
-  helpers.enter(tab, "kitchen")
+  enter(tab, "kitchen")
   unheard_by(tab, other => other.click("Fill singles"))
   tab.click("Fill singles")
   expect tab.is_visible("Another tab had changed this floor, so try that again.")
@@ -141,8 +144,8 @@ test "a tab that hasn't heard of another's press lays no single that it wasn't s
 
 test "the panel counts only the singles that the rules let it lay" {
   tab = open_tab("/")
-  helpers.enter(tab, "pantry")
-  helpers.lay(tab, 0, 0, "hark")
+  enter(tab, "pantry")
+  lay(tab, 0, 0, "hark")
   expect [mark(tab, 0, 2), mark(tab, 1, 0), mark(tab, 1, 3)].all(text => text == "1 word fits")
   tab.click("Fill singles")
   expect words_down(tab) == "HARK HARD HARK HAWK HARP . HARD . CARP . . ."
@@ -151,7 +154,7 @@ test "the panel counts only the singles that the rules let it lay" {
 
 test "the selection moves on only if the press filled its tile, and as it does after a word" {
   (pressed, typed) = (open_tab("/"), open_tab("/", browser: "other"))
-  helpers.lay(typed, 2, 1, "bask")
+  lay(typed, 2, 1, "bask")
   expect selected(typed) == "tile-1-1"
   for (row, column) in [(2, 1), (0, 0), (0, 2)] {
     pressed.click(tile(row, column))
@@ -189,4 +192,50 @@ test "a press uses the offer even with the switch off, and Undo doesn't take tha
   tab.click("Undo")
   tab.reload()
   expect standing(tab) == silver and tab.is_visible("0 of 6 laid")
+}
+
+test "Fill singles does what the marks say on random floors, and Undo and Redo take it whole" {
+  set_time_limit(120s)
+  tab = open_tab("/")
+  enter(tab, "pantry")
+  start: List<Text> = tab.texts(css(".tile .word, .tile .bed"))
+    .map(mark => if words.is_listed(mark) { mark } else { "" })
+  var tiles = copy start, rng = random.new(1), presses = 0, left_empty = 0
+
+  // Singles are seldom at odds, so it takes a long run to meet some that are.
+  for round in 1..=72 {
+    at = rng.below(12)
+    if tiles[at] == "" and not words_beside(tiles, at).is_empty() {
+      if rng.choice(plain_choices(tiles, at)) is some(word) {
+        tiles[at] = word
+        lay(tab, at / 4, at % 4, word)
+      }
+    }
+
+    marks = List.filled_by(12, other => plain_mark(tiles, other))
+    expect tab.is_enabled("Fill singles") == marks.has("1 word fits")
+    if marks.has("1 word fits") {
+      before = copy tiles
+      for other, mark in marks {
+        if mark != "1 word fits" { continue }
+        word = plain_choices(before, other)[0]
+        if plain_choices(tiles, other).has(word) { tiles[other] = word } else { left_empty += 1 }
+      }
+
+      filled = List.filled_by(12, other => plain_mark(tiles, other))
+      for (button, expected) in [("Fill singles", filled), ("Undo", marks), ("Redo", filled)] {
+        tab.click(button)
+        expect shown(tab) == expected.join(" | ")
+      }
+
+      presses += 1
+    }
+
+    if round % 3 == 0 {
+      tab.click("Start over")
+      tiles = copy start
+    }
+  }
+
+  expect presses > 5 and left_empty > 0
 }
