@@ -4,26 +4,26 @@ import ./game
 import ./switch
 
 // A tile with no filled neighbor takes any word, and that's too many to draw.
-const max_shown = 48
+const max_drawn = 48
 
 live is_offering = switch.is_on and not (game.neighbors.is_empty() and game.draft.is_empty())
 
-live offered = match game.outlook {
-  :open(words) if @is_offering =>
-    words.filter(word => word.starts_with(game.draft) and word != game.selected_word)
+live words = match game.outlook {
+  :open(fitting) if @is_offering =>
+    fitting.filter(word => word.starts_with(game.draft) and word != game.selected_word)
   else => List<Text>()
 }
 
-live shown: List<Text> = @offered[..min(@offered.size, max_shown)]
-pub live left_out = @offered.size - @shown.size
+live drawn: List<Text> = @words[..min(@words.size, max_drawn)]
+pub live left_out = @words.size - @drawn.size
 
 // A new offer starts at its first word, which is the one that Enter lays. It's drawn afresh and not
 // scrolled back, since a swipe that's still coasting would carry it off again.
-pub live redraw_key = (game.room, game.selected, @offered)
+pub live redraw_key = (game.room, game.selected, @words)
 
 // The offer as a list that a field's keys can move through.
 pub helper tray(on.pick: Text) {
-  pub live list = combobox.choices(@shown, mode: :always_open, on.pick: on.pick(value))
+  pub live list = combobox.choices(@drawn, mode: :always_open, on.pick: on.pick(value))
 
   task choose_first {
     restart on @redraw_key
