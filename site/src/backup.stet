@@ -28,7 +28,6 @@ var is_restored = false
 task restore {
   lost = await lost_texts()
   offer_notes.restore(lost)
-  game.take_in_news()
   if lost.get(album_store.key) is some(text) and Album.read(text) is some(album) {
     album_store.restore(album)
   }

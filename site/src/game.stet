@@ -229,7 +229,7 @@ task hear_other_tabs {
 
 // Brings the game into line with what other tabs have saved. Returns whether that replaced the
 // floor.
-pub fn take_in_news() -> ignorable Bool {
+fn take_in_news() -> ignorable Bool {
   (has_new_save, has_new_note) = (saves.take_news(), offer_notes.take_news())
   if not (has_new_save or has_new_note) { return false }
   if has_new_save { collect_finished_floors() }
