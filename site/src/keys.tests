@@ -1,5 +1,5 @@
 import test_tabs { BrowserTab, css, open_tab }
-import ./helpers { hold, lay, mark, selected, shown, tile }
+import ./helpers { award, hold, lay, mark, selected, shown, tile }
 
 with test_tabs
 
@@ -148,4 +148,16 @@ test "Ctrl+Z belongs to the word field, until Escape goes back to the floor" {
   expect tab.is_focused(tile(1, 1))
   tab.press("control+z")
   expect mark(tab, 2, 1) == "1 word fits"
+}
+
+test "README.md's example finishes the Doorstep from the keyboard" {
+  set_time_limit(120s)
+  tab = open_tab("/")
+  for word in ["bask", "busk", "bask", "back", "buck", "dusk"] {
+    for letter in word.chars { tab.press("{letter}") }
+    tab.press("enter")
+  }
+
+  expect shown(tab) == "BACK | BUCK | DUCK | BASK | BUSK | DUSK | BASS | BASK | BUSK"
+  expect tab.is_visible("Fins into wings!") and award(tab) == "Silver, 0 hints"
 }
